@@ -1,0 +1,62 @@
+// A rectangle of pixels, packed into 64-bit words. The framebuffer is one, and so is each mask.
+// Pixels are numbered row by row, and there's no padding between pixels or between rows.
+import ./bits { bit_at }
+
+pub const max_side = 16_384
+pub const max_depth = 32
+
+pub type Side = Int where 1 <= it <= max_side
+pub type Depth = Int where 1 <= it <= max_depth
+
+pub type Bitmap {
+  pub readonly width: Side,
+  pub readonly height: Side,
+  pub readonly depth: Depth,
+  words: List<u64>,
+}
+  claim @words.size == (@width * @height * @depth + 63) / 64
+  // The last word's spare bits stay zero, so bitmaps with the same pixels are equal.
+  claim every i in @width * @height * @depth..64 * @words.size { not bit_at(@words, i) }
+
+pub fn Bitmap.new(width: Side, height: Side, depth: Depth) -> Bitmap {
+  claim result.width == width and result.height == height and result.depth == depth
+
+  Bitmap { width, height, depth, words: List.filled((width * height * depth + 63) / 64, u64(0)) }
+}
+
+pub fn Bitmap.area(self) -> Size { @width * @height }
+
+pub spec fn Bitmap.has_shape_of(self, other: Bitmap) -> Bool {
+  @width == other.width and @height == other.height and @depth == other.depth
+}
+
+// Returns the number of the pixel at (x, y).
+pub fn Bitmap.index(self, x: Int, y: Int) -> Size {
+  require 0 <= x < @width, 0 <= y < @height
+  claim result == y * @width + x and result < @area()
+
+  y * @width + x
+}
+
+pub fn Bitmap.get(self, index: Size) -> u64 {
+  require index < @area()
+
+  bits.load(@words, index * @depth, @depth)
+}
+
+pub fn Bitmap.pixel(self, x: Int, y: Int) -> u64 {
+  require 0 <= x < @width, 0 <= y < @height
+
+  @get(@index(x, y))
+}
+
+// Bits of `value` above the depth are ignored.
+pub fn Bitmap.set(edit self, index: Size, value: u64) {
+  require index < @area()
+  claim @has_shape_of(old self)
+  claim every i in 0..@area() {
+    @get(i) == if i == index { value & bits.ones(@depth) } else { (old self).get(i) }
+  }
+
+  bits.store(edit @words, index * @depth, @depth, value)
+}
