@@ -1,0 +1,56 @@
+// Rectangles and clipping. The origin is the top left pixel, and y grows downward.
+
+// What a user may give. These can reach far outside the screen.
+pub const max_coordinate = 1_000_000_000
+pub type Coordinate = Int where -max_coordinate <= it <= max_coordinate
+pub type Length = Int where 0 <= it <= max_coordinate
+
+pub data Rect { x: Coordinate, y: Coordinate, width: Length, height: Length }
+
+pub spec fn Rect.has(self, x: Int, y: Int) -> Bool {
+  @x <= x < @x + @width and @y <= y < @y + @height
+}
+
+// What's left of a blit along one axis after clipping. It has `size` pixels, which start at
+// `source` and `destination` on the screen, and at `offset` from the corner of the unclipped
+// rectangles.
+pub data Span { source: Length, destination: Length, offset: Length, size: Length }
+
+// Clips a move of `size` pixels from `source` to `destination`, on an axis of `limit` pixels. Both
+// ends lose the same pixels, so clipping never shifts the picture. Returns none if nothing is left.
+pub fn clip(source: Coordinate, destination: Coordinate, size: Length, limit: Length) -> Span? {
+  claim every step: Int {
+    (0 <= step < size and 0 <= source + step < limit and 0 <= destination + step < limit)
+      == (result is some(span) and span.offset <= step < span.offset + span.size)
+  }
+
+  claim if result is some(span) {
+    span.size > 0
+      and span.source == source + span.offset
+      and span.destination == destination + span.offset
+  }
+
+  start = max(0, max(-source, -destination))
+  end = min(size, min(limit - source, limit - destination))
+  if start >= end { return none }
+  Span {
+    source: source + start,
+    destination: destination + start,
+    offset: start,
+    size: end - start,
+  }
+}
+
+// Returns the part that's on a screen of this size, or none if there's no such part.
+pub fn Rect.clipped(self, width: Length, height: Length) -> Rect? {
+  claim every x: Int, y: Int {
+    (@has(x, y) and 0 <= x < width and 0 <= y < height) == (result is some(part) and part.has(x, y))
+  }
+
+  columns = try clip(@x, @x, @width, width)
+  rows = try clip(@y, @y, @height, height)
+  Rect { x: columns.source, y: rows.source, width: columns.size, height: rows.size }
+}
+
+// The form that commands take, which is X,Y,WIDTH,HEIGHT.
+pub fn Rect.text(self) -> Text { "{@x},{@y},{@width},{@height}" }
