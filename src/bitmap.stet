@@ -26,6 +26,8 @@ pub fn Bitmap.new(width: Side, height: Side, depth: Depth) -> Bitmap {
 
 pub fn Bitmap.area(self) -> Size { @width * @height }
 
+pub spec fn Bitmap.has(self, x: Int, y: Int) -> Bool { 0 <= x < @width and 0 <= y < @height }
+
 pub spec fn Bitmap.has_shape_of(self, other: Bitmap) -> Bool {
   @width == other.width and @height == other.height and @depth == other.depth
 }

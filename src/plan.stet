@@ -1,0 +1,61 @@
+// Decides which pixels a blit reaches, and the order in which they're safe to write.
+import ./bitmap { Bitmap }
+import ./geometry { Length, Rect, Span }
+import ./operation { Operation }
+
+// A blit as the user asked for it. The top left corners of the source, the destination and the mask
+// are lined up.
+pub data Blit { operation: Operation, source: Rect, destination: Rect, mask: read Bitmap? = none }
+
+// Defines the clipped destination. A pixel is in it if it's on the screen and in the destination,
+// the pixel that it would come from is on the screen and in the source, and any mask extends to it.
+pub spec fn Blit.reaches(self, screen: Bitmap, x: Int, y: Int) -> Bool {
+  (across, down) = (x - @destination.x, y - @destination.y)
+  screen.has(x, y)
+    and @destination.has(x, y)
+    and screen.has(@source.x + across, @source.y + down)
+    and @source.has(@source.x + across, @source.y + down)
+    and (if @mask is some(mask) { mask.has(across, down) } else { true })
+}
+
+pub table Direction | description: Str {
+  forward           | "top to bottom, left to right"
+  backward          | "bottom to top, right to left"
+}
+
+// A blit after clipping.
+pub data Plan { columns: Span, rows: Span }
+
+// Returns none if nothing is left after clipping.
+pub fn Blit.plan(self, screen: Bitmap) -> Plan? {
+  claim every x: Int, y: Int {
+    @reaches(screen, x, y) == (result is some(plan) and plan.destination().has(x, y))
+  }
+
+  var width: Length = min(@source.width, @destination.width)
+  var height: Length = min(@source.height, @destination.height)
+  if @mask is some(mask) {
+    (width, height) = (min(width, mask.width), min(height, mask.height))
+  }
+
+  Plan {
+    columns: try geometry.clip(@source.x, @destination.x, width, screen.width),
+    rows: try geometry.clip(@source.y, @destination.y, height, screen.height),
+  }
+}
+
+pub fn Plan.source(self) -> Rect {
+  Rect { x: @columns.source, y: @rows.source, width: @columns.size, height: @rows.size }
+}
+
+pub fn Plan.destination(self) -> Rect {
+  Rect { x: @columns.destination, y: @rows.destination, width: @columns.size, height: @rows.size }
+}
+
+// If the destination comes after the source in memory, going forward could write over source pixels
+// that haven't been read yet.
+pub fn Plan.direction(self) -> Direction {
+  is_lower = @rows.destination > @rows.source
+  is_to_the_right = @rows.destination == @rows.source and @columns.destination > @columns.source
+  if is_lower or is_to_the_right { :backward } else { :forward }
+}
