@@ -1,6 +1,8 @@
 // A rectangle of pixels, packed into 64-bit words. The framebuffer is one, and so is each mask.
-// Pixels are numbered row by row, and there's no padding between pixels or between rows.
+// Pixels are stored row by row, and there's no padding between pixels or between rows.
 import ./bits { bit_at }
+
+part proofs/bitmap
 
 pub const max_side = 16_384
 pub const max_depth = 32
@@ -18,13 +20,13 @@ pub type Bitmap {
   // The last word's spare bits stay zero, so bitmaps with the same pixels are equal.
   claim every i in @width * @height * @depth..64 * @words.size { not bit_at(@words, i) }
 
+pub type Mask = Bitmap where it.depth == 1
+
 pub fn Bitmap.new(width: Side, height: Side, depth: Depth) -> Bitmap {
   claim result.width == width and result.height == height and result.depth == depth
 
   Bitmap { width, height, depth, words: List.filled((width * height * depth + 63) / 64, u64(0)) }
 }
-
-pub fn Bitmap.area(self) -> Size { @width * @height }
 
 pub spec fn Bitmap.has(self, x: Int, y: Int) -> Bool { 0 <= x < @width and 0 <= y < @height }
 
@@ -32,33 +34,39 @@ pub spec fn Bitmap.has_shape_of(self, other: Bitmap) -> Bool {
   @width == other.width and @height == other.height and @depth == other.depth
 }
 
-// Returns the number of the pixel at (x, y).
-pub fn Bitmap.index(self, x: Int, y: Int) -> Size {
-  require 0 <= x < @width, 0 <= y < @height
-  claim result == y * @width + x and result < @area()
-
-  y * @width + x
-}
-
-pub fn Bitmap.get(self, index: Size) -> u64 {
-  require index < @area()
-
-  bits.load(@words, index * @depth, @depth)
-}
-
-pub fn Bitmap.pixel(self, x: Int, y: Int) -> u64 {
+// Returns the position of the first bit of the pixel at (x, y).
+fn Bitmap.position(self, x: Int, y: Int) -> Size {
   require 0 <= x < @width, 0 <= y < @height
 
-  @get(@index(x, y))
+  (y * @width + x) * @depth
+}
+
+pub fn Bitmap.get(self, x: Int, y: Int) -> u64 {
+  require 0 <= x < @width, 0 <= y < @height
+
+  bits.load(@words, @position(x, y), @depth)
 }
 
 // Bits of `value` above the depth are ignored.
-pub fn Bitmap.set(edit self, index: Size, value: u64) {
-  require index < @area()
+pub fn Bitmap.set(edit self, x: Int, y: Int, value: u64) {
+  require 0 <= x < @width, 0 <= y < @height
   claim @has_shape_of(old self)
-  claim every i in 0..@area() {
-    @get(i) == if i == index { value & bits.ones(@depth) } else { (old self).get(i) }
+  claim every j in 0..@height {
+    every i in 0..@width {
+      @get(i, j) == if i == x and j == y { value & bits.ones(@depth) } else { (old self).get(i, j) }
+    }
   }
 
-  bits.store(edit @words, index * @depth, @depth, value)
+  bits.store(edit @words, @position(x, y), @depth, value)
+  prove every j in 0..@height {
+    every i in 0..@width {
+      @get(i, j) == if i == x and j == y { value & bits.ones(@depth) } else { (old self).get(i, j) }
+    }
+  } by {
+    runs_are_apart(self, x, y, 1, i, j)
+    bits.same_bits_same_word(
+      @get(i, j),
+      if i == x and j == y { value & bits.ones(@depth) } else { (old self).get(i, j) },
+    )
+  }
 }

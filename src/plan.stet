@@ -1,11 +1,11 @@
 // Decides which pixels a blit reaches, and the order in which they're safe to write.
-import ./bitmap { Bitmap }
+import ./bitmap { Bitmap, Mask }
 import ./geometry { Length, Rect, Span }
 import ./operation { Operation }
 
 // A blit as the user asked for it. The top left corners of the source, the destination and the mask
 // are lined up.
-pub data Blit { operation: Operation, source: Rect, destination: Rect, mask: read Bitmap? = none }
+pub data Blit { operation: Operation, source: Rect, destination: Rect, mask: read Mask? = none }
 
 // Defines the clipped destination. A pixel is in it if it's on the screen and in the destination,
 // the pixel that it would come from is on the screen and in the source, and any mask extends to it.
@@ -23,11 +23,34 @@ pub table Direction | description: Str {
   backward          | "bottom to top, right to left"
 }
 
+// Returns where the next `count` of `total` pixels or rows start, when `done` have been visited.
+pub fn Direction.start(self, done: Size, count: Size, total: Size) -> Size {
+  require done + count <= total
+
+  match self {
+    :forward => done
+    :backward => total - done - count
+  }
+}
+
 // A blit after clipping.
-pub data Plan { columns: Span, rows: Span }
+pub data Plan { operation: Operation, mask: read Mask?, columns: Span, rows: Span }
+
+// Every pixel that the plan reads or writes exists.
+pub spec fn Plan.fits(self, screen: Bitmap) -> Bool {
+  max(@columns.source, @columns.destination) + @columns.size <= screen.width
+    and max(@rows.source, @rows.destination) + @rows.size <= screen.height
+    and (if @mask is some(mask) {
+      @columns.offset + @columns.size <= mask.width and @rows.offset + @rows.size <= mask.height
+    } else {
+      true
+    })
+}
 
 // Returns none if nothing is left after clipping.
 pub fn Blit.plan(self, screen: Bitmap) -> Plan? {
+  from self
+  claim if result is some(plan) { plan.fits(screen) }
   claim every x: Int, y: Int {
     @reaches(screen, x, y) == (result is some(plan) and plan.destination().has(x, y))
   }
@@ -39,6 +62,8 @@ pub fn Blit.plan(self, screen: Bitmap) -> Plan? {
   }
 
   Plan {
+    operation: @operation,
+    mask: @mask,
     columns: try geometry.clip(@source.x, @destination.x, width, screen.width),
     rows: try geometry.clip(@source.y, @destination.y, height, screen.height),
   }

@@ -1,7 +1,7 @@
 fn rect(x: Int, y: Int, width: Int, height: Int) -> Rect { Rect { x, y, width, height } }
 
 // Returns the clipped source and destination on a screen of 10 by 8.
-fn clipped(source: Rect, destination: Rect, mask: read Bitmap? = none) -> Text {
+fn clipped(source: Rect, destination: Rect, mask: read Mask? = none) -> Text {
   plan = Blit { operation: :xor, source, destination, mask }.plan(Bitmap(10, 8, 1)) else return ""
   "{plan.source().text()} {plan.destination().text()}"
 }
@@ -14,7 +14,7 @@ test "clipping to the screen" {
 
 test "clipping to the smaller rectangle, and to the mask" {
   expect clipped(rect(0, 0, 4, 2), rect(5, 5, 3, 3)) == "0,0,3,2 5,5,3,2"
-  mask = Bitmap(3, 2, 1)
+  mask: Mask = Bitmap(3, 2, 1)
   expect clipped(rect(0, 0, 4, 4), rect(-1, 5, 4, 4), mask) == "1,0,2,2 0,5,2,2"
 }
 

@@ -1,0 +1,52 @@
+// Applies a blit to the framebuffer.
+import ./bitmap { Bitmap }
+import ./bits
+import ./plan { Blit, Plan }
+import ./row
+
+// What the pixel at (x, y) should hold after the blit, given a snapshot from before it.
+pub spec fn expected(blit: Blit, snapshot: Bitmap, x: Int, y: Int) -> u64 {
+  require snapshot.has(x, y)
+
+  before = snapshot.get(x, y)
+  if not blit.reaches(snapshot, x, y) { return before }
+  (across, down) = (x - blit.destination.x, y - blit.destination.y)
+  if blit.mask is some(mask) and mask.get(across, down) == 0 { return before }
+  source = snapshot.get(blit.source.x + across, blit.source.y + down)
+  blit.operation.apply(source, before) & bits.ones(snapshot.depth)
+}
+
+pub spec fn is_result(blit: Blit, snapshot: Bitmap, screen: Bitmap) -> Bool {
+  screen.has_shape_of(snapshot) and every y in 0..screen.height {
+    every x in 0..screen.width { screen.get(x, y) == expected(blit, snapshot, x, y) }
+  }
+}
+
+spec fn is_row_done(plan: Plan, done: Int, y: Int) -> Bool {
+  match plan.direction() {
+    :forward => y < plan.rows.destination + done
+    :backward => y >= plan.rows.destination + plan.rows.size - done
+  }
+}
+
+pub fn by_pixels(edit screen: Bitmap, blit: Blit) {
+  claim is_result(blit, old screen, screen)
+
+  plan = blit.plan(screen) else return
+  for done in 0..plan.rows.size {
+    invariant screen.has_shape_of(old screen)
+    invariant every y in 0..screen.height {
+      every x in 0..screen.width {
+        screen.get(x, y)
+          == if is_row_done(plan, done, y) {
+            expected(blit, old screen, x, y)
+          } else {
+            (old screen).get(x, y)
+          }
+      }
+    }
+
+    down = plan.direction().start(done, 1, plan.rows.size)
+    row.by_pixels(edit screen, plan, down)
+  }
+}
