@@ -1,6 +1,7 @@
 // A rectangle of pixels, packed into 64-bit words. The framebuffer is one, and so is each mask.
 // Pixels are stored row by row, and there's no padding between pixels or between rows.
-import ./bits { bit_at }
+import ./bits { FieldSize, bit_at }
+import ./lanes { lane }
 
 part proofs/bitmap
 
@@ -69,4 +70,38 @@ pub fn Bitmap.set(edit self, x: Int, y: Int, value: u64) {
       if i == x and j == y { value & bits.ones(@depth) } else { (old self).get(i, j) },
     )
   }
+}
+
+// Returns the `count` pixels from (x, y) rightward, as the lanes of one word.
+pub fn Bitmap.get_run(self, x: Int, y: Int, count: FieldSize) -> u64 {
+  require 0 <= x, x + count <= @width, 0 <= y < @height, count * @depth <= 64
+  claim every i in x..x + count { lane(result, i - x, @depth) == @get(i, y) } by {
+    bits.same_bits_same_word(lane(result, i - x, @depth), @get(i, y))
+  }
+
+  bits.load(@words, @position(x, y), count * @depth)
+}
+
+// Stores the first `count` lanes of `word` from (x, y) rightward.
+pub fn Bitmap.set_run(edit self, x: Int, y: Int, count: FieldSize, word: u64) {
+  require 0 <= x, x + count <= @width, 0 <= y < @height, count * @depth <= 64
+  claim @has_shape_of(old self)
+  claim every j in 0..@height {
+    every i in 0..@width {
+      @get(i, j)
+        == if j == y and x <= i < x + count {
+          lane(word, i - x, @depth)
+        } else {
+          (old self).get(i, j)
+        }
+    }
+  } by {
+    runs_are_apart(self, x, y, count, i, j)
+    bits.same_bits_same_word(
+      @get(i, j),
+      if j == y and x <= i < x + count { lane(word, i - x, @depth) } else { (old self).get(i, j) },
+    )
+  }
+
+  bits.store(edit @words, @position(x, y), count * @depth, word)
 }
