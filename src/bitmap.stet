@@ -105,3 +105,21 @@ pub fn Bitmap.set_run(edit self, x: Int, y: Int, count: FieldSize, word: u64) {
 
   bits.store(edit @words, @position(x, y), count * @depth, word)
 }
+
+// Counts the pixels from (x, y) to the end of its word, which may go on into the next row. A pixel
+// that lies across two words is counted by itself.
+pub fn Bitmap.count_to_word_end(self, x: Int, y: Int) -> FieldSize {
+  require 0 <= x < @width, 0 <= y < @height
+  claim result * @depth <= 64
+
+  max(1, (64 - @position(x, y) % 64) / @depth)
+}
+
+// The same, from (x, y) back to the start of its word.
+pub fn Bitmap.count_to_word_start(self, x: Int, y: Int) -> FieldSize {
+  require 0 <= x < @width, 0 <= y < @height
+  claim result * @depth <= 64
+
+  last_bit = @position(x, y) + @depth - 1
+  max(1, (last_bit % 64 + 1) / @depth)
+}

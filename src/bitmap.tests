@@ -30,3 +30,13 @@ test "a run is its pixels side by side, even across two words" {
   expect image.get_run(1, 1, 3) == 0x000_333_222
   expect image.get_run(0, 0, 5) == 0
 }
+
+test "counting to the edges of a word" {
+  bytes = Bitmap(20, 1, 8)
+  expect [0, 3, 7, 8].map(x => bytes.count_to_word_end(x, 0)) == [8, 5, 1, 8]
+  expect [0, 3, 7, 8].map(x => bytes.count_to_word_start(x, 0)) == [1, 4, 8, 1]
+
+  triples = Bitmap(20, 1, 24)
+  expect [0, 1, 2, 3].map(x => triples.count_to_word_end(x, 0)) == [2, 1, 1, 2]
+  expect [0, 1, 2, 4].map(x => triples.count_to_word_start(x, 0)) == [1, 2, 1, 2]
+}

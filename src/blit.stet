@@ -50,3 +50,15 @@ pub fn by_pixels(edit screen: Bitmap, blit: Blit) {
     row.by_pixels(edit screen, plan, down)
   }
 }
+
+// This is the path that the workbench uses. `by_pixels` is the plain version that it's proved
+// against.
+pub fn by_words(edit screen: Bitmap, blit: Blit) {
+  claim same as by_pixels
+
+  plan = blit.plan(screen) else return
+  for done in 0..plan.rows.size {
+    down = plan.direction().start(done, 1, plan.rows.size)
+    row.by_words(edit screen, plan, down)
+  }
+}

@@ -47,6 +47,10 @@ fn check(screen: Bitmap, blit: Blit) {
   var after = copy screen
   by_pixels(edit after, blit)
   expect grid_of(after) == model(screen, blit)
+
+  var fast = copy screen
+  by_words(edit fast, blit)
+  expect fast == after
 }
 
 test "an overlapping copy doesn't smear" {
@@ -70,6 +74,15 @@ test "every placement of two rectangles on a small screen" {
 
   for source in rects {
     for destination in rects { check(screen, Blit { operation: :xor, source, destination }) }
+  }
+}
+
+test "moves within a row, at every depth" {
+  var rng = random.new(2)
+  screen = noise(edit rng, 70, 1, each(1..=32))
+  source = Rect { x: 0, y: 0, width: 70, height: 1 }
+  for x in [-65, -64, -63, -3, -2, -1, 0, 1, 2, 3, 63, 64, 65] {
+    check(screen, Blit { operation: :copy_source, source, destination: Rect { ..source, x } })
   }
 }
 

@@ -1,7 +1,8 @@
 // Blits one row of a plan, in place. `across` and `down` count pixels from the top left corner of
 // the clipped rectangles.
 import ./bitmap { Bitmap }
-import ./bits
+import ./bits { FieldSize }
+import ./lanes { lane }
 import ./plan { Plan }
 
 // What the destination pixel at (across, down) should become, given a snapshot from before.
@@ -65,5 +66,77 @@ pub fn by_pixels(edit screen: Bitmap, plan: Plan, down: Size) {
     (x, y) = (columns.destination + across, rows.destination + down)
     source = screen.get(columns.source + across, rows.source + down)
     screen.set(x, y, plan.operation.apply(source, screen.get(x, y)))
+  }
+}
+
+// Blits the `count` pixels from `across` rightward. They're all read before any is written.
+inline fn blit_word(edit screen: Bitmap, plan: Plan, down: Size, across: Size, count: FieldSize) {
+  proved require plan.fits(screen) and down < plan.rows.size
+  proved require across + count <= plan.columns.size and count * screen.depth <= 64
+  claim is_blitted(screen, old screen, plan, down, across, across + count)
+
+  (columns, rows) = (plan.columns, plan.rows)
+  (x, y) = (columns.destination + across, rows.destination + down)
+  source = screen.get_run(columns.source + across, rows.source + down, count)
+  before = screen.get_run(x, y, count)
+  allowed = match plan.mask {
+    some(mask) => lanes.spread(
+      mask.get_run(columns.offset + across, rows.offset + down, count),
+      count,
+      screen.depth,
+    )
+    none => u64.max_value()
+  }
+
+  word = bits.select(allowed, plan.operation.apply(source, before), before)
+
+  prove every i in x..x + count {
+    lane(word, i - x, screen.depth) == new_pixel(plan, screen, i - columns.destination, down)
+  } by {
+    bits.same_bits_same_word(
+      lane(word, i - x, screen.depth),
+      new_pixel(plan, screen, i - columns.destination, down),
+    )
+  }
+
+  screen.set_run(x, y, count, word)
+}
+
+// Each step ends at the edge of a destination word, so a word that holds whole pixels is written
+// once.
+pub fn by_words(edit screen: Bitmap, plan: Plan, down: Size) {
+  proved require plan.fits(screen) and down < plan.rows.size
+  claim same as by_pixels
+
+  (size, direction) = (plan.columns.size, plan.direction())
+  y = plan.rows.destination + down
+  var done: Size = 0
+  while done < size {
+    invariant screen == by_pixels.after(done).screen
+
+    x = plan.columns.destination + direction.start(done, 1, size)
+    room = match direction {
+      :forward => screen.count_to_word_end(x, y)
+      :backward => screen.count_to_word_start(x, y)
+    }
+
+    count = min(room, size - done)
+    spec before = screen
+    blit_word(edit screen, plan, down, direction.start(done, count, size), count)
+
+    // The plain loop's next passes blit those same pixels, and none reads what another has written.
+    prove every n in 0..count + 1 {
+      is_blitted(
+        by_pixels.after(done + n).screen,
+        before,
+        plan,
+        down,
+        direction.start(done, n, size),
+        direction.start(done, n, size) + n,
+      )
+    }
+
+    proof bitmap.same_pixels_are_equal(screen, by_pixels.after(done + count).screen)
+    done += count
   }
 }
