@@ -32,6 +32,11 @@ spec fn is_row_done(plan: Plan, done: Int, y: Int) -> Bool {
 pub fn by_pixels(edit screen: Bitmap, blit: Blit) {
   claim is_result(blit, old screen, screen)
 
+  // Every access to a bitmap requires its coordinates to be inside, so this rules out any that
+  // isn't. It also means that `by_words` has to match on every call.
+  claim never panics
+  claim terminates
+
   plan = blit.plan(screen) else return
   for done in 0..plan.rows.size {
     invariant screen.has_shape_of(old screen)
@@ -55,10 +60,21 @@ pub fn by_pixels(edit screen: Bitmap, blit: Blit) {
 // against.
 pub fn by_words(edit screen: Bitmap, blit: Blit) {
   claim same as by_pixels
+  claim never panics
 
   plan = blit.plan(screen) else return
   for done in 0..plan.rows.size {
     down = plan.direction().start(done, 1, plan.rows.size)
     row.by_words(edit screen, plan, down)
+  }
+}
+
+// What must never happen, worded without the rules for clipping.
+pub proof fn spares_other_pixels(blit: Blit, before: Bitmap, after: Bitmap, x: Int, y: Int) {
+  require is_result(blit, before, after), before.has(x, y), after.get(x, y) != before.get(x, y)
+  claim blit.destination.has(x, y)
+  claim if blit.mask is some(mask) {
+    mask.has(x - blit.destination.x, y - blit.destination.y)
+      and mask.get(x - blit.destination.x, y - blit.destination.y) == 1
   }
 }
