@@ -1,6 +1,7 @@
 // A rectangle of pixels, packed into 64-bit words. The framebuffer is one, and so is each mask.
 // Pixels are stored row by row, and there's no padding between pixels or between rows.
 import ./bits { FieldSize, bit_at }
+import ./geometry { Rect }
 import ./lanes { lane }
 
 part proofs/bitmap
@@ -28,6 +29,8 @@ pub fn Bitmap.new(width: Side, height: Side, depth: Depth) -> Bitmap {
 
   Bitmap { width, height, depth, words: List.filled((width * height * depth + 63) / 64, u64(0)) }
 }
+
+pub fn Bitmap.bounds(self) -> Rect { Rect { x: 0, y: 0, width: @width, height: @height } }
 
 pub spec fn Bitmap.has(self, x: Int, y: Int) -> Bool { 0 <= x < @width and 0 <= y < @height }
 

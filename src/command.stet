@@ -1,0 +1,84 @@
+// Parses a line that the user typed.
+import ./bitmap { Depth, Side }
+import ./geometry { Coordinate, Length, Rect }
+import ./pattern { Paint, Pattern }
+
+// Something wrong with a command, which is then not carried out.
+pub data Mistake { message: Text }
+
+pub table Verb | operands: Str        | purpose: Str {
+  screen       | "WIDTH HEIGHT DEPTH" | "start a new framebuffer of zeros"
+  fill         | "RECT VALUE|PATTERN" | "fill a region"
+  show         | "[RECT]"             | "dump a region, or the whole screen"
+  quit         | ""                   | "leave, as Ctrl-D does"
+}
+
+pub fn Verb.usage(self) -> Text { "{@name} {@operands}".trim_end() }
+
+pub type Command =
+  | screen(width: Side, height: Side, depth: Depth)
+  | fill(area: Rect, paint: Paint)
+  | show(area: Rect)
+  | quit
+
+pub fn no_screen() -> Mistake {
+  Mistake { message: "there's no framebuffer yet: try `screen 32 16 4`" }
+}
+
+// Returns none for a blank line or a comment. `whole` is what "all" stands for, once there's a
+// screen.
+pub fn parse(line: Str, whole: Rect?) -> Command? {
+  words = line.words().list()
+  first = try words.first()
+  if first.starts_with("#") { return none }
+  verb = Verb.from_name(first)
+    else fail Mistake { message: "unknown command `{first}`: try `help`" }
+
+  match (verb, words[1..]) {
+    (:screen, [width, height, depth]) => :screen(
+      number(width, "the width", 1, bitmap.max_side),
+      number(height, "the height", 1, bitmap.max_side),
+      number(depth, "the depth", 1, bitmap.max_depth),
+    )
+    (:fill, [area, value]) => :fill(rect(area, whole), paint(value))
+    (:show, []) => :show(rect("all", whole))
+    (:show, [area]) => :show(rect(area, whole))
+    (:quit, []) => :quit
+    else => fail Mistake { message: "usage: {verb.usage()}" }
+  }
+}
+
+fn number(word: Str, what: Str, low: Int, high: Int) -> Int {
+  claim if succeeds { low <= result <= high }
+
+  if word.to_int() is some(n) and low <= n <= high { return n }
+  fail Mistake { message: "{what} has to be a number from {low} to {high}, not `{word}`" }
+}
+
+fn coordinate(word: Str) -> Coordinate {
+  number(word, "a coordinate", -geometry.max_coordinate, geometry.max_coordinate)
+}
+
+fn length(word: Str) -> Length {
+  number(word, "a rectangle's side", 0, geometry.max_coordinate)
+}
+
+fn rect(word: Str, whole: Rect?) -> Rect {
+  if word == "all" { return whole else fail no_screen() }
+  [x, y, width, height] = word.split(',').list()
+    else fail Mistake { message: "a rectangle is X,Y,WIDTH,HEIGHT or `all`, not `{word}`" }
+
+  Rect { x: coordinate(x), y: coordinate(y), width: length(width), height: length(height) }
+}
+
+fn paint(word: Str) -> Paint {
+  if Pattern.from_name(word) is some(pattern) { return :pattern(pattern) }
+  value = if word.strip_prefix("0x") is some(digits) {
+    digits.parse_digits(16)
+  } else {
+    word.parse_digits(10)
+  }
+
+  :solid(u64(value
+    else fail Mistake { message: "`{word}` is neither a pixel value nor a pattern: try `help`" }))
+}

@@ -1,0 +1,33 @@
+const whole = Rect { x: 0, y: 0, width: 8, height: 4 }
+
+fn complaint(line: Str) -> Text {
+  _ = parse(line, whole) catch e { return e.message }
+  "accepted"
+}
+
+test "screen" {
+  expect parse("screen 16384 1 32", none) == :screen(16_384, 1, 32)
+  expect complaint("screen 0 1 1") == "the width has to be a number from 1 to 16384, not `0`"
+  expect complaint("screen 1 16385 1")
+    == "the height has to be a number from 1 to 16384, not `16385`"
+  expect complaint("screen 1 1 33") == "the depth has to be a number from 1 to 32, not `33`"
+  expect complaint("screen 1 1") == "usage: screen WIDTH HEIGHT DEPTH"
+}
+
+test "rectangles" {
+  expect parse("show -1,2,3,0", whole) == :show(Rect { x: -1, y: 2, width: 3, height: 0 })
+  expect parse("show all", whole) == :show(whole)
+  expect parse("show all", none) fails Mistake { .. }
+  expect complaint("show 1,2,3") == "a rectangle is X,Y,WIDTH,HEIGHT or `all`, not `1,2,3`"
+  expect complaint("show 1,2,-3,4").starts_with("a rectangle's side has to be")
+  expect complaint("show 99999999999999999999,2,3,4").starts_with("a coordinate has to be")
+}
+
+test "values and patterns" {
+  expect parse("fill all 10", whole) == :fill(whole, :solid(10))
+  expect parse("fill all 0x10", whole) == :fill(whole, :solid(16))
+  expect parse("fill all ramp", whole) == :fill(whole, :pattern(:ramp))
+  expect complaint("fill all -1") == "`-1` is neither a pixel value nor a pattern: try `help`"
+}
+
+expect complaint("draw") == "unknown command `draw`: try `help`"

@@ -1,0 +1,58 @@
+// These tests run the real main on a simulated machine.
+import server/scenarios { CommandResult, run_command }
+
+fn with_tool(scene: fn()) { scenarios.run(main, autostart: false, scene) }
+
+fn piped(lines: [Str]) -> CommandResult { run_command("", input: lines.join("\n")) }
+
+test "describe a screen, fill it and show it" with scenarios {
+  with_tool(() => {
+    result = piped([
+      "# a comment",
+      "screen 4 2 8",
+      "",
+      "fill all count",
+      "  fill 2,-5,9,6 0xff",
+      "show",
+      "show 3,1,5,5",
+      "show 4,0,1,1",
+      "quit",
+      "show",
+    ])
+    expect result == CommandResult {
+      stdout: """
+        4 by 2 pixels, 8 bits each
+        filled 0,0,4,2
+        filled 2,0,2,1
+           0  1  2  3
+        0  00 01 ff ff
+        1  04 05 06 07
+           3
+        1  07
+        nothing is left after clipping
+
+        """,
+    }
+  })
+}
+
+test "a mistake is reported, and the next line still runs" with scenarios {
+  with_tool(() => {
+    expect piped(["fill 0,0,1,1 1", "screen 1 1 1", "fill all 2", "show"]) == CommandResult {
+      exit_code: 1,
+      stdout: "1 by 1 pixels, 1 bit each\n   0\n0  .\n",
+      stderr: """
+        line 1: there's no framebuffer yet: try `screen 32 16 4`
+        line 3: 2 doesn't fit in a pixel, which holds at most 1
+
+        """,
+    }
+  })
+}
+
+test "it takes no arguments" with scenarios {
+  with_tool(() => {
+    expect run_command("extra").exit_code == 2
+    expect run_command("--help").stdout.contains("raster operations")
+  })
+}
