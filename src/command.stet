@@ -1,16 +1,18 @@
 // Parses a line that the user typed.
 import ./bitmap { Depth, Side }
 import ./geometry { Coordinate, Length, Rect }
+import ./operation { Operation }
 import ./pattern { Paint, Pattern }
 
 // Something wrong with a command, which is then not carried out.
 pub data Mistake { message: Text }
 
-pub table Verb | operands: Str        | purpose: Str {
-  screen       | "WIDTH HEIGHT DEPTH" | "start a new framebuffer of zeros"
-  fill         | "RECT VALUE|PATTERN" | "fill a region"
-  show         | "[RECT]"             | "dump a region, or the whole screen"
-  quit         | ""                   | "leave, as Ctrl-D does"
+pub table Verb | operands: Str                  | purpose: Str {
+  screen       | "WIDTH HEIGHT DEPTH"           | "start a new framebuffer of zeros"
+  fill         | "RECT VALUE|PATTERN"           | "fill a region"
+  blit         | "OPERATION SOURCE DESTINATION" | "blit, and dump what it reached"
+  show         | "[RECT]"                       | "dump a region, or the whole screen"
+  quit         | ""                             | "leave, as Ctrl-D does"
 }
 
 pub fn Verb.usage(self) -> Text { "{@name} {@operands}".trim_end() }
@@ -18,6 +20,7 @@ pub fn Verb.usage(self) -> Text { "{@name} {@operands}".trim_end() }
 pub type Command =
   | screen(width: Side, height: Side, depth: Depth)
   | fill(area: Rect, paint: Paint)
+  | blit(operation: Operation, source: Rect, destination: Rect)
   | show(area: Rect)
   | quit
 
@@ -41,11 +44,24 @@ pub fn parse(line: Str, whole: Rect?) -> Command? {
       number(depth, "the depth", 1, bitmap.max_depth),
     )
     (:fill, [area, value]) => :fill(rect(area, whole), paint(value))
+    (:blit, [name, from, to]) => blit(name, from, to, whole)
     (:show, []) => :show(rect("all", whole))
     (:show, [area]) => :show(rect(area, whole))
     (:quit, []) => :quit
     else => fail Mistake { message: "usage: {verb.usage()}" }
   }
+}
+
+fn blit(name: Str, from: Str, to: Str, whole: Rect?) -> Command {
+  operation = Operation.all.first_where(each => each.word == name)
+    else fail Mistake { message: "unknown operation `{name}`: try `help`" }
+  source = rect(from, whole)
+  destination = match to.split(',').list() {
+    [x, y] => Rect { ..source, x: coordinate(x), y: coordinate(y) }
+    else => rect(to, whole)
+  }
+
+  :blit(operation, source, destination)
 }
 
 fn number(word: Str, what: Str, low: Int, high: Int) -> Int {

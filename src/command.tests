@@ -30,4 +30,14 @@ test "values and patterns" {
   expect complaint("fill all -1") == "`-1` is neither a pixel value nor a pattern: try `help`"
 }
 
+test "blit" {
+  source = Rect { x: 1, y: 2, width: 3, height: 4 }
+  expect parse("blit and 1,2,3,4 all", whole) == :blit(:both, source, whole)
+  expect parse("blit xor 1,2,3,4 -5,6", whole)
+    == :blit(:xor, source, Rect { ..source, x: -5, y: 6 })
+  expect complaint("blit paste all all") == "unknown operation `paste`: try `help`"
+  expect complaint("blit copy 1,2 all").starts_with("a rectangle is")
+  expect complaint("blit copy all").starts_with("usage: blit OPERATION")
+}
+
 expect complaint("draw") == "unknown command `draw`: try `help`"

@@ -36,6 +36,38 @@ test "describe a screen, fill it and show it" with scenarios {
   })
 }
 
+test "a blit reports its clipping and direction, and dumps its destination" with scenarios {
+  with_tool(() => {
+    result = piped([
+      "screen 4 3 4",
+      "fill all count",
+      "blit copy all 1,1",
+      "blit xor 1,0,2,1 0,0",
+      "blit copy all 4,0",
+      "show",
+    ])
+    expect result == CommandResult {
+      stdout: """
+        4 by 3 pixels, 4 bits each
+        filled 0,0,4,3
+        copy 0,0,3,2 to 1,1,3,2 (clipped): bottom to top, right to left
+           1 2 3
+        1  0 1 2
+        2  4 5 6
+        xor 1,0,2,1 to 0,0,2,1: top to bottom, left to right
+           0 1
+        0  1 3
+        nothing is left after clipping
+           0 1 2 3
+        0  1 3 2 3
+        1  4 0 1 2
+        2  8 4 5 6
+
+        """,
+    }
+  })
+}
+
 test "a mistake is reported, and the next line still runs" with scenarios {
   with_tool(() => {
     expect piped(["fill 0,0,1,1 1", "screen 1 1 1", "fill all 2", "show"]) == CommandResult {
