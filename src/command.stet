@@ -1,5 +1,5 @@
 // Parses a line that the user typed.
-import ./bitmap { Depth, Side }
+import ./bitmap { Bitmap, Depth, Mask, Side }
 import ./geometry { Coordinate, Length, Rect }
 import ./operation { Operation }
 import ./pattern { Paint, Pattern }
@@ -7,12 +7,13 @@ import ./pattern { Paint, Pattern }
 // Something wrong with a command, which is then not carried out.
 pub data Mistake { message: Text }
 
-pub table Verb | operands: Str                  | purpose: Str {
-  screen       | "WIDTH HEIGHT DEPTH"           | "start a new framebuffer of zeros"
-  fill         | "RECT VALUE|PATTERN"           | "fill a region"
-  blit         | "OPERATION SOURCE DESTINATION" | "blit, and dump what it reached"
-  show         | "[RECT]"                       | "dump a region, or the whole screen"
-  quit         | ""                             | "leave, as Ctrl-D does"
+pub table Verb | operands: Str                         | purpose: Str {
+  screen       | "WIDTH HEIGHT DEPTH"                  | "start a new framebuffer of zeros"
+  fill         | "RECT VALUE|PATTERN"                  | "fill a region"
+  mask         | "NAME [ROWS | WIDTH,HEIGHT PATTERN]"  | "define a mask, or dump it"
+  blit         | "OPERATION SOURCE DESTINATION [MASK]" | "blit, and dump what it reached"
+  show         | "[RECT]"                              | "dump a region, or the whole screen"
+  quit         | ""                                    | "leave, as Ctrl-D does"
 }
 
 pub fn Verb.usage(self) -> Text { "{@name} {@operands}".trim_end() }
@@ -20,7 +21,9 @@ pub fn Verb.usage(self) -> Text { "{@name} {@operands}".trim_end() }
 pub type Command =
   | screen(width: Side, height: Side, depth: Depth)
   | fill(area: Rect, paint: Paint)
-  | blit(operation: Operation, source: Rect, destination: Rect)
+  | define_mask(name: Text, mask: Mask)
+  | show_mask(name: Text)
+  | blit(operation: Operation, source: Rect, destination: Rect, mask: Text?)
   | show(area: Rect)
   | quit
 
@@ -39,12 +42,16 @@ pub fn parse(line: Str, whole: Rect?) -> Command? {
 
   match (verb, words[1..]) {
     (:screen, [width, height, depth]) => :screen(
-      number(width, "the width", 1, bitmap.max_side),
-      number(height, "the height", 1, bitmap.max_side),
+      side(width, "the width"),
+      side(height, "the height"),
       number(depth, "the depth", 1, bitmap.max_depth),
     )
     (:fill, [area, value]) => :fill(rect(area, whole), paint(value))
-    (:blit, [name, from, to]) => blit(name, from, to, whole)
+    (:mask, [name]) => :show_mask(name)
+    (:mask, [name, rows]) => :define_mask(name, drawn_mask(rows))
+    (:mask, [name, size, design]) => :define_mask(name, patterned_mask(size, design))
+    (:blit, [name, from, to]) => blit(name, from, to, none, whole)
+    (:blit, [name, from, to, mask]) => blit(name, from, to, mask, whole)
     (:show, []) => :show(rect("all", whole))
     (:show, [area]) => :show(rect(area, whole))
     (:quit, []) => :quit
@@ -52,7 +59,7 @@ pub fn parse(line: Str, whole: Rect?) -> Command? {
   }
 }
 
-fn blit(name: Str, from: Str, to: Str, whole: Rect?) -> Command {
+fn blit(name: Str, from: Str, to: Str, mask: Str?, whole: Rect?) -> Command {
   operation = Operation.all.first_where(each => each.word == name)
     else fail Mistake { message: "unknown operation `{name}`: try `help`" }
   source = rect(from, whole)
@@ -61,7 +68,35 @@ fn blit(name: Str, from: Str, to: Str, whole: Rect?) -> Command {
     else => rect(to, whole)
   }
 
-  :blit(operation, source, destination)
+  :blit(operation, source, destination, mask)
+}
+
+// Reads rows of bits, such as 010/111/010.
+fn drawn_mask(word: Str) -> Mask {
+  rows = word.split('/').list()
+  if not rows.all(row => row.size == rows[0].size and row.bytes.all(c => c is '0' | '1')) {
+    fail Mistake { message: "a mask's rows are 0s and 1s of one length, as in 010/111/010" }
+  }
+
+  (some(width), some(height)) = (Side.of(rows[0].size), Side.of(rows.size))
+    else fail Mistake { message: "a mask's sides have to be from 1 to {bitmap.max_side}" }
+
+  var mask = Bitmap(width, height, 1)
+  for y, row in rows {
+    for x, digit in row.bytes { mask.set(x, y, digit - '0') }
+  }
+
+  mask
+}
+
+fn patterned_mask(size: Str, name: Str) -> Mask {
+  [width, height] = size.split(',').list()
+    else fail Mistake { message: "a mask's size is WIDTH,HEIGHT, not `{size}`" }
+  design = Pattern.from_name(name)
+    else fail Mistake { message: "unknown pattern `{name}`: try `help`" }
+  var mask = Bitmap(side(width, "the width"), side(height, "the height"), 1)
+  pattern.fill(edit mask, mask.bounds(), :pattern(design))
+  mask
 }
 
 fn number(word: Str, what: Str, low: Int, high: Int) -> Int {
@@ -70,6 +105,8 @@ fn number(word: Str, what: Str, low: Int, high: Int) -> Int {
   if word.to_int() is some(n) and low <= n <= high { return n }
   fail Mistake { message: "{what} has to be a number from {low} to {high}, not `{word}`" }
 }
+
+fn side(word: Str, what: Str) -> Side { number(word, what, 1, bitmap.max_side) }
 
 fn coordinate(word: Str) -> Coordinate {
   number(word, "a coordinate", -geometry.max_coordinate, geometry.max_coordinate)
@@ -88,7 +125,7 @@ fn rect(word: Str, whole: Rect?) -> Rect {
 }
 
 fn paint(word: Str) -> Paint {
-  if Pattern.from_name(word) is some(pattern) { return :pattern(pattern) }
+  if Pattern.from_name(word) is some(design) { return :pattern(design) }
   value = if word.strip_prefix("0x") is some(digits) {
     digits.parse_digits(16)
   } else {

@@ -30,11 +30,21 @@ test "values and patterns" {
   expect complaint("fill all -1") == "`-1` is neither a pixel value nor a pattern: try `help`"
 }
 
+test "masks" {
+  expect parse("mask m 101/010", none) == parse("mask m 3,2 checker", none)
+  expect parse("mask m", none) == :show_mask("m")
+  expect complaint("mask m {each("01/1", "01/", "012", "4,4")}").starts_with("a mask's rows are")
+  expect complaint("mask m {each("/", "1".repeat(16_385))}").starts_with("a mask's sides")
+  expect complaint("mask m 3 checker") == "a mask's size is WIDTH,HEIGHT, not `3`"
+  expect complaint("mask m 3,0 checker").starts_with("the height has to be")
+  expect complaint("mask m 3,2 plaid") == "unknown pattern `plaid`: try `help`"
+}
+
 test "blit" {
   source = Rect { x: 1, y: 2, width: 3, height: 4 }
-  expect parse("blit and 1,2,3,4 all", whole) == :blit(:both, source, whole)
-  expect parse("blit xor 1,2,3,4 -5,6", whole)
-    == :blit(:xor, source, Rect { ..source, x: -5, y: 6 })
+  expect parse("blit and 1,2,3,4 all", whole) == :blit(:both, source, whole, none)
+  expect parse("blit xor 1,2,3,4 -5,6 ring", whole)
+    == :blit(:xor, source, Rect { ..source, x: -5, y: 6 }, "ring")
   expect complaint("blit paste all all") == "unknown operation `paste`: try `help`"
   expect complaint("blit copy 1,2 all").starts_with("a rectangle is")
   expect complaint("blit copy all").starts_with("usage: blit OPERATION")

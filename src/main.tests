@@ -68,6 +68,38 @@ test "a blit reports its clipping and direction, and dumps its destination" with
   })
 }
 
+test "a mask stays at the destination's corner, even off the screen" with scenarios {
+  with_tool(() => {
+    result = piped([
+      "mask arrow 100/111/110",
+      "mask arrow",
+      "screen 6 4 4",
+      "fill all 1",
+      "blit set all -1,1 arrow",
+      "blit set all 0,1 dart",
+    ])
+    expect result == CommandResult {
+      exit_code: 1,
+      stdout: """
+        a mask of 3 by 3 pixels
+           0 1 2
+        0  # . .
+        1  # # #
+        2  # # .
+        6 by 4 pixels, 4 bits each
+        filled 0,0,6,4
+        set 1,0,2,3 to 0,1,2,3 (clipped): bottom to top, right to left
+           0 1
+        1  1 1
+        2  f f
+        3  f 1
+
+        """,
+      stderr: "line 6: there's no mask named `dart`\n",
+    }
+  })
+}
+
 test "a mistake is reported, and the next line still runs" with scenarios {
   with_tool(() => {
     expect piped(["fill 0,0,1,1 1", "screen 1 1 1", "fill all 2", "show"]) == CommandResult {

@@ -1,5 +1,5 @@
 // Carries out commands, and prints what they did.
-import ./bitmap { Bitmap }
+import ./bitmap { Bitmap, Mask }
 import ./bits
 import ./blit
 import ./command { Command, Mistake }
@@ -9,7 +9,11 @@ import ./operation { Operation }
 import ./pattern { Paint }
 import ./plan { Blit, Plan }
 
-pub type Workbench { screen: Bitmap? = none, pub readonly has_quit: Bool = false }
+pub type Workbench {
+  screen: Bitmap? = none,
+  masks: Map<Text, Mask> = Map(),
+  pub readonly has_quit: Bool = false,
+}
 
 pub fn Workbench.new() -> Workbench { Workbench {} }
 
@@ -18,13 +22,21 @@ pub fn Workbench.run(edit self, line: Str) {
   claim if fails { self == old self }
 
   parsed = command.parse(line, @screen?.bounds()) else return
-  match parsed {
+  match take parsed {
     :screen(width, height, depth) => {
       @screen = Bitmap(width, height, depth)
       Console.print("{width} by {height} pixels, {depth.with_noun("bit", "bits")} each")
     }
     :fill(area, paint) => @fill(area, paint)
-    :blit(operation, source, destination) => @blit(operation, source, destination)
+    :define_mask(name, mask) => {
+      Console.print("a mask of {mask.width} by {mask.height} pixels")
+      @masks[name] = mask
+    }
+    :show_mask(name) => {
+      mask = find_mask(@masks, name)
+      print_dump(mask, mask.bounds())
+    }
+    :blit(operation, source, destination, mask) => @blit(operation, source, destination, mask)
     :show(area) => @show(area)
     :quit => @has_quit = true
   }
@@ -42,13 +54,24 @@ fn Workbench.fill(edit self, area: Rect, paint: Paint) {
   Console.print("filled {part.text()}")
 }
 
-fn Workbench.blit(edit self, operation: Operation, source: Rect, destination: Rect) {
+fn Workbench.blit(
+  edit self,
+  operation: Operation,
+  source: Rect,
+  destination: Rect,
+  mask_name: Str?,
+) {
   edit screen = @screen else fail command.no_screen()
-  request = Blit { operation, source, destination }
+  mask: read Mask? = if mask_name is some(name) { find_mask(@masks, name) } else { none }
+  request = Blit { operation, source, destination, mask }
   plan = request.plan(screen) else return report_nothing_left()
   blit.by_words(edit screen, request)
   Console.print(summary(request, plan))
   print_dump(screen, plan.destination())
+}
+
+fn find_mask(masks: Map<Text, Mask>, name: Str) -> read Mask {
+  masks.get(name) else fail Mistake { message: "there's no mask named `{name}`" }
 }
 
 fn summary(request: Blit, plan: Plan) -> Text {
