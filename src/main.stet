@@ -1,6 +1,7 @@
 import cli
 import io
 import ./command { Mistake }
+import ./user { User }
 import ./workbench { Workbench }
 
 // Tries raster operations on an in-memory framebuffer. It reads commands from standard input, and
@@ -11,12 +12,11 @@ Options is cli.Cli
 
 fn main() -> u8 {
   _ = cli.read<Options>("blitter") catch e { return cli.report(e) }
-  var bench = Workbench(), input = io.stdin(), line_number = 0, has_failed = false
+  var bench = Workbench(), user = User(), has_failed = false
   while not bench.has_quit {
-    line = input.read_line() else break
-    line_number += 1
-    bench.run(line.utf8_lossy()) catch Mistake(mistake) {
-      io.print_error("line {line_number}: {mistake.message}")
+    line = user.next_line() else break
+    bench.run(line, edit user) catch Mistake(mistake) {
+      io.print_error("line {user.line_number}: {mistake.message}")
       has_failed = true
     }
   }

@@ -100,6 +100,49 @@ test "a mask stays at the destination's corner, even off the screen" with scenar
   })
 }
 
+const question = "This blit covers the whole screen. Apply it? [y/N]\n"
+const one_pixel = "1 by 1 pixels, 1 bit each\n"
+const unlit = "   0\n0  .\n"
+
+test "a blit over the whole screen waits for a yes" with scenarios {
+  blit = each("blit set all all", "blit set -2,-2,9,9 -2,-2")
+  with_tool(() => {
+    for answer in ["y", " YES "] {
+      stdout = piped(["screen 1 1 1", blit, answer]).stdout
+      expect stdout.starts_with(one_pixel + question + "set 0,0,1,1 to 0,0,1,1")
+      expect stdout.ends_with("0  #\n")
+    }
+
+    for answer in ["n", "No", ""] {
+      expect piped(["screen 1 1 1", blit, answer, "show"])
+        == CommandResult { stdout: one_pixel + question + "skipped\n" + unlit }
+    }
+  })
+}
+
+test "a yes is good for one blit" with scenarios {
+  with_tool(() => {
+    stdout =
+      piped(["screen 1 1 1", "blit set all all", "y", "blit clear all all", "n", "show"]).stdout
+    expect stdout.ends_with(question + "skipped\n   0\n0  #\n")
+  })
+}
+
+test "with no answer, the blit is skipped and no command is lost" with scenarios {
+  with_tool(() => {
+    expect piped(["screen 1 1 1", "blit set all all", "show", "blit set all all"])
+      == CommandResult {
+        exit_code: 1,
+        stdout: one_pixel + question + unlit + question,
+        stderr: """
+          line 2: skipped, since the next line has to answer y or n
+          line 4: skipped, since the next line has to answer y or n
+
+          """,
+      }
+  })
+}
+
 test "a mistake is reported, and the next line still runs" with scenarios {
   with_tool(() => {
     expect piped(["fill 0,0,1,1 1", "screen 1 1 1", "fill all 2", "show"]) == CommandResult {

@@ -18,6 +18,12 @@ pub spec fn Blit.reaches(self, screen: Bitmap, x: Int, y: Int) -> Bool {
     and (if @mask is some(mask) { mask.has(across, down) } else { true })
 }
 
+pub spec fn Blit.covers(self, screen: Bitmap) -> Bool {
+  every y in 0..screen.height {
+    every x in 0..screen.width { @reaches(screen, x, y) }
+  }
+}
+
 pub table Direction | description: Str {
   forward           | "top to bottom, left to right"
   backward          | "bottom to top, right to left"
@@ -67,6 +73,16 @@ pub fn Blit.plan(self, screen: Bitmap) -> Plan? {
     columns: try geometry.clip(@source.x, @destination.x, width, screen.width),
     rows: try geometry.clip(@source.y, @destination.y, height, screen.height),
   }
+}
+
+pub fn Blit.needs_confirmation(self, screen: Bitmap) -> Bool {
+  claim result == @covers(screen) by {
+    prove if @covers(screen) {
+      @reaches(screen, 0, 0) and @reaches(screen, screen.width - 1, screen.height - 1)
+    }
+  }
+
+  @plan(screen)?.destination() == screen.bounds()
 }
 
 pub fn Plan.source(self) -> Rect {

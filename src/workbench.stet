@@ -8,6 +8,7 @@ import ./geometry { Rect }
 import ./operation { Operation }
 import ./pattern { Paint }
 import ./plan { Blit, Plan }
+import ./user { User }
 
 pub type Workbench {
   screen: Bitmap? = none,
@@ -17,7 +18,12 @@ pub type Workbench {
 
 pub fn Workbench.new() -> Workbench { Workbench {} }
 
-pub fn Workbench.run(edit self, line: Str) {
+pub fn Workbench.run(edit self, line: Str, edit user: User) {
+  // A blit over the whole screen needs a yes that was given for this very line.
+  claim before blit.by_words(screen, request) {
+    if request.covers(screen) { last User.confirm returned true }
+  }
+
   // A line with a mistake in it changes nothing.
   claim if fails { self == old self }
 
@@ -36,7 +42,8 @@ pub fn Workbench.run(edit self, line: Str) {
       mask = find_mask(@masks, name)
       print_dump(mask, mask.bounds())
     }
-    :blit(operation, source, destination, mask) => @blit(operation, source, destination, mask)
+    :blit(operation, source, destination, mask) =>
+      @blit(operation, source, destination, mask, edit user)
     :show(area) => @show(area)
     :quit => @has_quit = true
   }
@@ -60,11 +67,17 @@ fn Workbench.blit(
   source: Rect,
   destination: Rect,
   mask_name: Str?,
+  edit user: User,
 ) {
   edit screen = @screen else fail command.no_screen()
   mask: read Mask? = if mask_name is some(name) { find_mask(@masks, name) } else { none }
   request = Blit { operation, source, destination, mask }
   plan = request.plan(screen) else return report_nothing_left()
+  if request.needs_confirmation(screen)
+      and not user.confirm("This blit covers the whole screen. Apply it?") {
+    return Console.print("skipped")
+  }
+
   blit.by_words(edit screen, request)
   Console.print(summary(request, plan))
   print_dump(screen, plan.destination())
