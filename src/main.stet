@@ -16,8 +16,12 @@ fn main() -> u8 {
   while not bench.has_quit {
     line = user.next_line() else break
     bench.run(line, edit user) catch Mistake(mistake) {
-      io.print_error("line {user.line_number}: {mistake.message}")
-      has_failed = true
+      if user.is_interactive() {
+        io.print_error(mistake.message)
+      } else {
+        io.print_error("line {user.line_number}: {mistake.message}")
+        has_failed = true
+      }
     }
   }
 

@@ -1,5 +1,6 @@
 // These tests run the real main on a simulated machine.
-import server/scenarios { CommandResult, run_command }
+import extra/tui
+import server/scenarios { CommandResult, HostProcess, becomes_true, run_command, start_command }
 
 fn with_tool(scene: fn()) { scenarios.run(main, autostart: false, scene) }
 
@@ -161,5 +162,66 @@ test "it takes no arguments" with scenarios {
   with_tool(() => {
     expect run_command("extra").exit_code == 2
     expect run_command("--help").stdout.contains("raster operations")
+  })
+}
+
+fn visible_text(app: HostProcess) -> Text {
+  var pane = tui.Pane.new(80, 24, 0)
+  _ = pane.push(app.terminal_output().bytes)
+  pane.frame(0).text().trim_end()
+}
+
+// Types the keys, and waits for the terminal's text to end as expected.
+fn press(app: HostProcess, keys: Str, expected: Str) {
+  app.type_text(keys)
+  _ = becomes_true(1s, () => visible_text(app).ends_with(expected))
+  expect visible_text(app).last_bytes(expected.size) == expected
+}
+
+fn start_at_terminal() -> HostProcess {
+  app = start_command("", has_terminal: true)
+  press(app, "", "blitter>")
+  press(app, "screen 2 1 4\r", "4 bits each\nblitter>")
+  app
+}
+
+test "a command can be recalled and edited" with scenarios {
+  with_tool(() => {
+    app = start_at_terminal()
+    press(app, "fill all 77\r", "77 doesn't fit in a pixel, which holds at most 15\nblitter>")
+    press(app, "\u{1b}[A", "blitter> fill all 77")
+    press(app, "\u{7f}\r", "filled 0,0,2,1\nblitter>")
+    press(app, "fill all 1\u{3}show\r", "0  7 7\nblitter>")  // Ctrl-C drops the line.
+    app.type_text("\u{4}")
+    expect app.wait_for_exit(1s) == 0
+  })
+}
+
+test "at a terminal, only a yes lets a whole-screen blit through" with scenarios {
+  with_tool(() => {
+    app = start_at_terminal()
+    for refusal in ["n\r", "\r", "\u{3}"] {
+      press(app, "blit set all all\r", "Apply it? [y/N]")
+      press(app, refusal, "skipped\nblitter>")
+    }
+
+    press(app, "blit invert all all\r", "Apply it? [y/N]")
+    press(app, "y\r", "0  f f\nblitter>")
+  })
+}
+
+test "pasted lines run in order" with scenarios {
+  with_tool(() => {
+    app = start_at_terminal()
+    press(app, "\u{1b}[200~fill all 3\rshow\u{1b}[201~\r", "0  3 3\nblitter>")
+  })
+}
+
+test "a dumb terminal gets plain lines" with scenarios {
+  with_tool(() => {
+    app = start_command("TERM=dumb", has_terminal: true)
+    app.type_text("screen 1 1 1\rblit set all all\ry\rquit\r")
+    expect app.wait_for_exit(1s) == 0
+    expect visible_text(app).ends_with("0  #")
   })
 }

@@ -1,20 +1,75 @@
-// Where commands and answers come from.
+// Where commands and answers come from: a line editor at a terminal, and plain lines otherwise.
 import io
+import screen_io { Interrupted, ScreenIo }
+import terminal
+import extra/prompt
 import ./command { Mistake }
 
-pub type User { reader: io.Reader, unread: Text? = none, pub readonly line_number: Int = 0 }
+type Source = editor(prompt.Input) | plain(io.Reader)
 
-pub fn User.new() -> User { User { reader: io.stdin() } }
+pub type User { source: Source, unread: Deque<Text> = Deque(), pub readonly line_number: Int = 0 }
+
+pub fn User.new() -> User {
+  User {
+    source: if Terminal.is_terminal(:input) {
+      :editor(prompt.Input("blitter> ", []))
+    } else {
+      :plain(io.stdin())
+    },
+  }
+}
+
+pub fn User.is_interactive(self) -> Bool { @source is :editor(_) }
 
 // Returns none when the input has ended.
 pub fn User.next_line(edit self) -> Text? {
-  line = @unread.take() else (try @reader.read_line()).utf8_lossy()
+  while @unread.is_empty() {
+    // A paste can put several lines in one entry.
+    entry = try @read_entry()
+    for line in entry.split('\n') { @unread.push_back(line) }
+  }
+
   @line_number += 1
-  line
+  @unread.pop_front()
 }
 
-// The next line is the answer. If a script forgot to give one, that line is kept as a command.
+fn User.read_entry(edit self) -> Text? {
+  match edit @source {
+    :plain(reader) => (try reader.read_line()).utf8_lossy()
+    :editor(editor) => {
+      typed = edit_line(edit editor) catch terminal.NoTerminal(_) {
+        // This terminal can't move its cursor, or no output goes to it.
+        @source = :plain(io.stdin())
+        return @read_entry()
+      }
+
+      match typed {
+        :text(entry) => entry
+        :interrupted => ""
+        :eof => none
+      }
+    }
+  }
+}
+
+// A signal ends the input, and then the program.
+fn edit_line(edit editor: prompt.Input) -> prompt.LineResult {
+  terminal.prompt(screen => with ScreenIo = screen {
+    editor.read() catch _ { :eof }
+  }) catch Interrupted(_) {
+    :eof
+  }
+}
+
 pub fn User.confirm(edit self, question: Str) -> Bool {
+  if not @is_interactive() { return @confirm_by_next_line(question) }
+  terminal.prompt(screen => with ScreenIo = screen {
+    prompt.confirm(question, false) catch _ { false }  // Ctrl-C and Ctrl-D count as a no.
+  })
+}
+
+// If a script forgot to give an answer, its next line is kept as a command.
+fn User.confirm_by_next_line(edit self, question: Str) -> Bool {
   Console.print("{question} [y/N]")
   unanswered = Mistake { message: "skipped, since the next line has to answer y or n" }
   line = @next_line() else fail unanswered
@@ -22,7 +77,7 @@ pub fn User.confirm(edit self, question: Str) -> Bool {
     "y" | "yes" => true
     "n" | "no" | "" => false
     else => {
-      @unread = line
+      @unread.push_front(line)
       @line_number -= 1
       fail unanswered
     }
