@@ -14,7 +14,7 @@ fn main() -> u8 {
   _ = cli.read<Options>("blitter") catch e { return cli.report(e) }
   var bench = Workbench(), user = User(), has_failed = false
   while not bench.has_quit {
-    line = user.next_line() else break
+    line = user.next_line(bench.mask_names()) else break
     bench.run(line, edit user) catch Mistake(mistake) {
       if user.is_interactive() {
         io.print_error(mistake.message)

@@ -210,6 +210,16 @@ test "at a terminal, only a yes lets a whole-screen blit through" with scenarios
   })
 }
 
+test "Tab completes commands, operations and masks" with scenarios {
+  with_tool(() => {
+    app = start_at_terminal()
+    press(app, "mask dot 1\r", "1 by 1 pixels\nblitter>")
+    press(app, "b\tinv\t", "blitter> blit invert")
+    press(app, "a\t1,0 d\t", "blitter> blit invert all 1,0 dot")
+    press(app, "\r", "0  f\nblitter>")
+  })
+}
+
 test "pasted lines run in order" with scenarios {
   with_tool(() => {
     app = start_at_terminal()

@@ -4,6 +4,7 @@ import screen_io { Interrupted, ScreenIo }
 import terminal
 import extra/prompt
 import ./command { Mistake }
+import ./completion
 
 type Source = editor(prompt.Input) | plain(io.Reader)
 
@@ -21,11 +22,11 @@ pub fn User.new() -> User {
 
 pub fn User.is_interactive(self) -> Bool { @source is :editor(_) }
 
-// Returns none when the input has ended.
-pub fn User.next_line(edit self) -> Text? {
+// Returns none when the input has ended. `mask_names` are offered as completions.
+pub fn User.next_line(edit self, mask_names: [Text] = []) -> Text? {
   while @unread.is_empty() {
     // A paste can put several lines in one entry.
-    entry = try @read_entry()
+    entry = try @read_entry(mask_names)
     for line in entry.split('\n') { @unread.push_back(line) }
   }
 
@@ -33,14 +34,14 @@ pub fn User.next_line(edit self) -> Text? {
   @unread.pop_front()
 }
 
-fn User.read_entry(edit self) -> Text? {
+fn User.read_entry(edit self, mask_names: [Text]) -> Text? {
   match edit @source {
     :plain(reader) => (try reader.read_line()).utf8_lossy()
     :editor(editor) => {
-      typed = edit_line(edit editor) catch terminal.NoTerminal(_) {
+      typed = edit_line(edit editor, mask_names) catch terminal.NoTerminal(_) {
         // This terminal can't move its cursor, or no output goes to it.
         @source = :plain(io.stdin())
-        return @read_entry()
+        return @read_entry(mask_names)
       }
 
       match typed {
@@ -53,9 +54,9 @@ fn User.read_entry(edit self) -> Text? {
 }
 
 // A signal ends the input, and then the program.
-fn edit_line(edit editor: prompt.Input) -> prompt.LineResult {
+fn edit_line(edit editor: prompt.Input, mask_names: [Text]) -> prompt.LineResult {
   terminal.prompt(screen => with ScreenIo = screen {
-    editor.read() catch _ { :eof }
+    editor.read(typed => completion.complete(typed, mask_names)) catch _ { :eof }
   }) catch Interrupted(_) {
     :eof
   }

@@ -18,6 +18,8 @@ pub type Workbench {
 
 pub fn Workbench.new() -> Workbench { Workbench {} }
 
+pub fn Workbench.mask_names(self) -> List<Text> { @masks.keys() }
+
 pub fn Workbench.run(edit self, line: Str, edit user: User) {
   // A blit over the whole screen needs a yes that was given for this very line.
   claim before blit.by_words(screen, request) {

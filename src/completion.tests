@@ -1,0 +1,23 @@
+fn offered(typed: Str) -> List<Text> { complete(typed, ["ring", "arrow"]).candidates }
+
+test "operations" {
+  expect complete("blit x", []) == Completions { start: 5, candidates: ["xor "] }
+  expect offered("blit and") == ["and", "and-inverted", "and-reverse"]
+  expect offered("blit ").size == 16
+  expect offered("blit z") == []
+}
+
+test "each position has its own words" {
+  expect offered("s") == ["screen", "show"]
+  expect offered("show a") == ["all "]
+  expect offered("fill all c") == ["checker", "columns", "circle", "count"]
+  expect offered("blit xor all 1,1 r") == ["ring "]
+  expect offered("screen ") == []
+}
+
+expect complete("show\n  blit  inv", []) == Completions { start: 13, candidates: ["invert "] }
+
+test "a completion extends what was typed" (typed: Text) {
+  Completions { start, candidates } = complete(typed, ["é"])
+  expect candidates.all(word => word.starts_with(typed[start..]))
+}
