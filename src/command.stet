@@ -13,6 +13,7 @@ pub table Verb | operands: Str                         | purpose: Str {
   mask         | "NAME [ROWS | WIDTH,HEIGHT PATTERN]"  | "define a mask, or dump it"
   blit         | "OPERATION SOURCE DESTINATION [MASK]" | "blit, and dump what it reached"
   show         | "[RECT]"                              | "dump a region, or the whole screen"
+  help         | ""                                    | "print this"
   quit         | ""                                    | "leave, as Ctrl-D does"
 }
 
@@ -25,6 +26,7 @@ pub type Command =
   | show_mask(name: Text)
   | blit(operation: Operation, source: Rect, destination: Rect, mask: Text?)
   | show(area: Rect)
+  | help
   | quit
 
 pub fn no_screen() -> Mistake {
@@ -54,6 +56,7 @@ pub fn parse(line: Str, whole: Rect?) -> Command? {
     (:blit, [name, from, to, mask]) => blit(name, from, to, mask, whole)
     (:show, []) => :show(rect("all", whole))
     (:show, [area]) => :show(rect(area, whole))
+    (:help, []) => :help
     (:quit, []) => :quit
     else => fail Mistake { message: "usage: {verb.usage()}" }
   }

@@ -13,6 +13,10 @@ Options is cli.Cli
 fn main() -> u8 {
   _ = cli.read<Options>("blitter") catch e { return cli.report(e) }
   var bench = Workbench(), user = User(), has_failed = false
+  if user.is_interactive() {
+    Console.print("Type `help` for the commands. Tab completes, and Up recalls.")
+  }
+
   while not bench.has_quit {
     line = user.next_line(bench.mask_names()) else break
     bench.run(line, edit user) catch Mistake(mistake) {

@@ -158,6 +158,12 @@ test "a mistake is reported, and the next line still runs" with scenarios {
   })
 }
 
+test "help needs no framebuffer" with scenarios {
+  with_tool(() => {
+    expect piped(["help"]).stdout.contains("blit OPERATION SOURCE DESTINATION [MASK]")
+  })
+}
+
 test "it takes no arguments" with scenarios {
   with_tool(() => {
     expect run_command("extra").exit_code == 2

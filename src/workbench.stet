@@ -5,6 +5,7 @@ import ./blit
 import ./command { Command, Mistake }
 import ./dump
 import ./geometry { Rect }
+import ./help
 import ./operation { Operation }
 import ./pattern { Paint }
 import ./plan { Blit, Plan }
@@ -47,6 +48,7 @@ pub fn Workbench.run(edit self, line: Str, edit user: User) {
     :blit(operation, source, destination, mask) =>
       @blit(operation, source, destination, mask, edit user)
     :show(area) => @show(area)
+    :help => Console.print(help.text())
     :quit => @has_quit = true
   }
 }

@@ -1,0 +1,7 @@
+test "help names everything, and fits 80 columns" {
+  words = text().words().map(word => "{word}")
+  expect Verb.all.all(verb => words.has(verb.name))
+  expect Operation.all.all(operation => words.has(operation.word))
+  expect Pattern.all.all(pattern => words.has(pattern.name))
+  expect text().lines().all(line => line.size <= 80)
+}
