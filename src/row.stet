@@ -102,25 +102,26 @@ inline fn blit_word(edit screen: Bitmap, plan: Plan, down: Size, across: Size, c
   screen.set_run(x, y, count, word)
 }
 
-// Each step ends at the edge of a destination word, so a word that holds whole pixels is written
-// once.
+// The first step stops at the edge of a destination word. If the depth divides 64, each later one
+// then writes a single word.
 pub fn by_words(edit screen: Bitmap, plan: Plan, down: Size) {
   proved require plan.fits(screen) and down < plan.rows.size
   claim same as by_pixels
 
   (size, direction) = (plan.columns.size, plan.direction())
-  y = plan.rows.destination + down
+  if size == 0 { return }
+  (x, y) = (plan.columns.destination, plan.rows.destination + down)
+  first_count = match direction {
+    :forward => screen.count_to_word_end(x, y)
+    :backward => screen.count_to_word_start(x + size - 1, y)
+  }
+
+  pixels_per_word = 64 / screen.depth
   var done: Size = 0
   while done < size {
     invariant screen == by_pixels.after(done).screen
 
-    x = plan.columns.destination + direction.start(done, 1, size)
-    room = match direction {
-      :forward => screen.count_to_word_end(x, y)
-      :backward => screen.count_to_word_start(x, y)
-    }
-
-    count = min(room, size - done)
+    count = min(if done == 0 { first_count } else { pixels_per_word }, size - done)
     spec before = screen
     blit_word(edit screen, plan, down, direction.start(done, count, size), count)
 
