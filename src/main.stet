@@ -1,5 +1,6 @@
 import cli
 import io
+import printf
 import ./command { Mistake }
 import ./user { User }
 import ./workbench { Workbench }
@@ -20,10 +21,11 @@ fn main() -> u8 {
   while not bench.has_quit {
     line = user.next_line(bench.mask_names()) else break
     bench.run(line, edit user) catch Mistake(mistake) {
+      message = printf.replace_control_chars(mistake.message)  // It may quote what was typed.
       if user.is_interactive() {
-        io.print_error(mistake.message)
+        io.print_error(message)
       } else {
-        io.print_error("line {user.line_number}: {mistake.message}")
+        io.print_error("line {user.line_number}: {message}")
         has_failed = true
       }
     }

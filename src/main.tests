@@ -1,4 +1,5 @@
 // These tests run the real main on a simulated machine.
+import sim
 import extra/tui
 import server/scenarios { CommandResult, HostProcess, becomes_true, run_command, start_command }
 
@@ -155,6 +156,42 @@ test "a mistake is reported, and the next line still runs" with scenarios {
 
         """,
     }
+  })
+}
+
+test "a complaint doesn't pass on escape codes or bad bytes" with scenarios {
+  with_tool(() => {
+    result = run_command("", input: concat(["\u{1b}[31m", [0xff]]))
+    expect result.stderr.starts_with("line 1: unknown command")
+    expect not result.stderr.contains("\u{1b}")
+  })
+}
+
+fn any_rect() -> Text {
+  places = ["0", "1", "-1", "6", "7", "1000000000", "-1000000000", "1000000001", ""]
+  sides = ["0", "1", "3", "7", "8", "1000000000", "-1"]
+  corner = "{sim.one_of(places)},{sim.one_of(places)}"
+  sim.one_of(["all", corner, "{corner},{sim.one_of(sides)},{sim.one_of(sides)}"])
+}
+
+fn any_line() -> Text {
+  design = sim.one_of(["circle", "count", "noise", "1", "0xffffffff"])
+  sim.one_of([
+    "screen 7 {Sim.below(8)} {Sim.below(34)}",
+    "fill {any_rect()} {design}",
+    "mask m {Sim.below(9)},{Sim.below(9)} {design}",
+    "blit xor {any_rect()} {any_rect()} {sim.one_of(["", "m"])}",
+    "show {any_rect()}",
+    "y",
+  ])
+}
+
+test "no mix of commands crashes it" (junk: Text) with scenarios {
+  lines = List.filled_by(40, _ => any_line()).join("\n")
+  with_tool(() => {
+    result = piped(["screen 7 7 3", lines, "screen 2 2 2", "show {junk}"])
+    expect result.stdout.contains("2 by 2 pixels")
+    expect result.exit_code == if result.stderr.is_empty() { 0 } else { 1 }
   })
 }
 
