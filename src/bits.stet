@@ -59,7 +59,6 @@ pub proof fn same_bits_same_words(a: [u64], b: [u64]) {
   claim a == b
 
   prove every index in 0..a.size { a[index] == b[index] } by {
-    prove every k in 0..64 { bit_at(a, 64 * index + k) == bit_at(b, 64 * index + k) }
     same_bits_same_word(a[index], b[index])
   }
 }

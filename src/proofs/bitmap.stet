@@ -26,8 +26,6 @@ pub proof fn same_pixels_are_equal(a: Bitmap, b: Bitmap) {
     spec pixel = at / a.depth
     spec x = pixel % a.width
     spec y = pixel / a.width
-    prove a.has(x, y)
-    prove at == a.position(x, y) + at % a.depth
     prove has_bit(a.get(x, y), at % a.depth) == has_bit(b.get(x, y), at % a.depth)
   }
 
