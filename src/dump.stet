@@ -2,9 +2,16 @@
 import ./bitmap { Bitmap }
 import ./geometry { Rect }
 
-// `area` has to be inside the image, and not empty. The lines are passed on one at a time, since a
-// whole dump can be far larger than the image.
+// Whether `area` has at least one pixel, and all of them are in the image.
+pub spec fn is_inside(area: Rect, image: Bitmap) -> Bool {
+  0 <= area.x < area.x + area.width <= image.width
+    and 0 <= area.y < area.y + area.height <= image.height
+}
+
+// The lines are passed on one at a time, since a whole dump can be far larger than the image.
 pub fn each_line(image: Bitmap, area: Rect, emit: fn(Str)) {
+  proved require is_inside(area, image)
+
   digits = image.depth.ceil_div(4)
   margin = "{area.y + area.height - 1}".size
   emit(" ".repeat(margin + 2) + ruler(area, pitch: digits + 1))
@@ -27,6 +34,8 @@ pub fn each_line(image: Bitmap, area: Rect, emit: fn(Str)) {
 
 // Labels as many columns as there's room for. A label starts right above its column.
 fn ruler(area: Rect, pitch: Int) -> Text {
+  require pitch > 0
+
   label_size = "{area.x + area.width - 1}".size
   columns_per_label = (label_size + 1).ceil_div(pitch)
   var line = ""

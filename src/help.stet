@@ -25,6 +25,8 @@ pub fn text() -> Text {
 }
 
 fn section(title: Str, entries: [List<Text>], per_line: Int = 1) -> Text {
+  require per_line > 0
+
   rows = entries.chunks(per_line).map(group => group.flat_map(entry => entry))
   var text = "{title}"
   for line in unicode.format_table(rows, []).lines() { text.add("\n  {line}") }

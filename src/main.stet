@@ -1,3 +1,7 @@
+// Every access to a bitmap requires its coordinates to be inside. This line has each caller in the
+// program prove that, including any that's added later.
+must only panic explicitly
+
 import cli
 import io
 import printf

@@ -109,6 +109,8 @@ fn Workbench.show(self, area: Rect) {
 }
 
 fn print_dump(image: Bitmap, area: Rect) {
+  proved require dump.is_inside(area, image)
+
   dump.each_line(image, area, line => Console.print(line))
 }
 
