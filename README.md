@@ -45,7 +45,8 @@ These hold for every framebuffer, depth, pair of rectangles, mask and operation.
 - A blit gives what reading the whole source from a snapshot would, however the rectangles overlap. Each operation follows its truth table, bit by bit.
 - No pixel outside the clipped destination changes, and nor does one whose mask bit is zero.
 - Nothing reads or writes outside the framebuffer or a mask, whether it's a blit, a fill or a dump.
-- A blit always finishes. A fill changes nothing outside its rectangle.
+- A blit always finishes.
+- A fill gives each pixel of its rectangle the value or the pattern that was asked for, and changes no other.
 - The word-at-a-time path, which the workbench uses, leaves exactly the same framebuffer as the pixel-at-a-time one.
 - A blit that covers the whole screen is applied only if a question asked for that command came back as a yes. Reading the answer is only tested.
 - A command that's refused leaves the framebuffer and the masks as they were.
@@ -53,4 +54,4 @@ These hold for every framebuffer, depth, pair of rectangles, mask and operation.
 The claims to start from are in src/blit.stet and src/workbench.stet.
 
 ## What's only tested
-Turning a typed line into a blit, the operations' names (against X11's numbering), the patterns' values, the dumps and messages, line editing and completion. Blits are also compared with a separate snapshot model, and the scripts in test/ run the built program at the largest size and at a real terminal.
+Turning a typed line into a blit, the operations' names (against X11's numbering), how scattered `noise` is, the dumps and messages, line editing and completion. Blits are also compared with a separate snapshot model, and the scripts in test/ run the built program at the largest size and at a real terminal.

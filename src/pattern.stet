@@ -1,5 +1,6 @@
 // Test patterns, for filling the framebuffer and for making masks.
 import ./bitmap { Bitmap }
+import ./bits
 import ./geometry { Length, Rect }
 
 pub table Pattern | description: Str {
@@ -16,9 +17,57 @@ pub table Pattern | description: Str {
 
 pub type Paint = solid(u64) | pattern(Pattern)
 
-// A pattern starts at the corner of `area`, even if that's off the edge. Values that are too large
-// for the depth keep their low bits.
+// What a pattern holds `across` and `down` from the corner of its rectangle, at full depth.
+pub spec fn Pattern.expected(
+  self,
+  width: Length,
+  height: Length,
+  across: Length,
+  down: Length,
+) -> u64 {
+  (lit, unlit) = (u64.max_value(), u64(0))
+  match self {
+    :checker => if across % 2 == down % 2 { lit } else { unlit }
+    :columns => if across % 2 == 0 { lit } else { unlit }
+    :rows => if down % 2 == 0 { lit } else { unlit }
+    :diagonal => if (across + down) % 4 == 0 { lit } else { unlit }
+    :border => if 0 < across < width - 1 and 0 < down < height - 1 { unlit } else { lit }
+    :circle => {
+      // (dx / width)² + (dy / height)² <= 1, where dx and dy are twice the way from the center of
+      // the rectangle to the center of the pixel.
+      (dx, dy) = (2 * across + 1 - width, 2 * down + 1 - height)
+      if square(dx * height) + square(dy * width) <= square(width * height) { lit } else { unlit }
+    }
+    :ramp => u64(across)
+    :count => u64(down * width + across)
+    :noise => scramble(u64(down * width + across))
+  }
+}
+
+spec fn square(n: Int) -> Int { n * n }
+
+// What the pixel at (x, y) should hold after a fill. A pattern starts at the corner of `area`, even
+// if that's off the edge. Values that are too large for the depth keep their low bits.
+pub spec fn expected(area: Rect, paint: Paint, before: Bitmap, x: Int, y: Int) -> u64 {
+  require before.has(x, y)
+
+  if not area.has(x, y) { return before.get(x, y) }
+  value = match paint {
+    :solid(value) => value
+    :pattern(pattern) => pattern.expected(area.width, area.height, x - area.x, y - area.y)
+  }
+
+  value & bits.ones(before.depth)
+}
+
+pub spec fn is_result(area: Rect, paint: Paint, before: Bitmap, image: Bitmap) -> Bool {
+  image.has_shape_of(before) and every y in 0..image.height {
+    every x in 0..image.width { image.get(x, y) == expected(area, paint, before, x, y) }
+  }
+}
+
 pub fn fill(edit image: Bitmap, area: Rect, paint: Paint) {
+  claim is_result(area, paint, old image, image)
   claim image.has_shape_of(old image)
   claim every y in 0..image.height {
     every x in 0..image.width { area.has(x, y) or image.get(x, y) == (old image).get(x, y) }
@@ -28,7 +77,11 @@ pub fn fill(edit image: Bitmap, area: Rect, paint: Paint) {
 
   part = area.clipped(image.width, image.height) else return
   for y in part.y..part.y + part.height {
+    invariant is_filled_up_to(area, paint, old image, image, part.x, y)
+
     for x in part.x..part.x + part.width {
+      invariant is_filled_up_to(area, paint, old image, image, x, y)
+
       image.set(x, y, match paint {
         :solid(value) => value
         :pattern(pattern) => pattern.value_at(x - area.x, y - area.y, area.width, area.height)
@@ -37,7 +90,30 @@ pub fn fill(edit image: Bitmap, area: Rect, paint: Paint) {
   }
 }
 
+// Whether the fill has reached just the pixels that come before (x, y).
+spec fn is_filled_up_to(
+  area: Rect,
+  paint: Paint,
+  before: Bitmap,
+  image: Bitmap,
+  x: Int,
+  y: Int,
+) -> Bool {
+  image.has_shape_of(before) and every j in 0..image.height {
+    every i in 0..image.width {
+      image.get(i, j)
+        == if j < y or (j == y and i < x) {
+          expected(area, paint, before, i, j)
+        } else {
+          before.get(i, j)
+        }
+    }
+  }
+}
+
 fn Pattern.value_at(self, x: Length, y: Length, width: Length, height: Length) -> u64 {
+  claim if x < width and y < height { result == @expected(width, height, x, y) }
+
   match self {
     :checker => ones_if((x + y) % 2 == 0)
     :columns => ones_if(x % 2 == 0)
