@@ -54,4 +54,4 @@ These hold for every framebuffer, depth, pair of rectangles, mask and operation.
 The claims to start from are in src/blit.stet and src/workbench.stet.
 
 ## What's only tested
-Turning a typed line into a blit, the operations' names (against X11's numbering), how scattered `noise` is, the dumps and messages, line editing and completion. Blits are also compared with a separate snapshot model, and the scripts in test/ run the built program at the largest size and at a real terminal.
+Turning a typed line into a blit, the operations' names (against X11's numbering), the values of `noise` and how scattered they are, the dumps and messages, line editing and completion. Blits are also compared with a separate snapshot model, and the scripts in test/ run the built program at the largest size and at a real terminal.
