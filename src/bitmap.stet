@@ -26,6 +26,7 @@ pub type Mask = Bitmap where it.depth == 1
 
 pub fn Bitmap.new(width: Side, height: Side, depth: Depth) -> Bitmap {
   claim result.width == width and result.height == height and result.depth == depth
+  claim result.is_blank()
 
   Bitmap { width, height, depth, words: List.filled((width * height * depth + 63) / 64, u64(0)) }
 }
@@ -33,6 +34,12 @@ pub fn Bitmap.new(width: Side, height: Side, depth: Depth) -> Bitmap {
 pub fn Bitmap.bounds(self) -> Rect { Rect { x: 0, y: 0, width: @width, height: @height } }
 
 pub spec fn Bitmap.has(self, x: Int, y: Int) -> Bool { 0 <= x < @width and 0 <= y < @height }
+
+pub spec fn Bitmap.is_blank(self) -> Bool {
+  every y in 0..@height {
+    every x in 0..@width { @get(x, y) == 0 }
+  }
+}
 
 pub spec fn Bitmap.has_shape_of(self, other: Bitmap) -> Bool {
   @width == other.width and @height == other.height and @depth == other.depth

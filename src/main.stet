@@ -5,9 +5,14 @@ must only panic explicitly
 import cli
 import io
 import printf
+import ./bitmap
 import ./command { Mistake }
 import ./user { User }
 import ./workbench { Workbench }
+
+// Pixels are only written by a command, so the claims on `Workbench.run` cover every change.
+claim never uses bitmap.Bitmap.set except [Workbench.run]
+claim never uses bitmap.Bitmap.set_run except [Workbench.run]
 
 // Tries raster operations on an in-memory framebuffer. It reads commands from standard input, and
 // `help` lists them.

@@ -11,6 +11,8 @@ import ./pattern { Paint }
 import ./plan { Blit, Plan }
 import ./user { User }
 
+part outcome
+
 pub type Workbench {
   screen: Bitmap? = none,
   masks: Map<Text, Mask> = Map(),
@@ -22,13 +24,19 @@ pub fn Workbench.new() -> Workbench { Workbench {} }
 pub fn Workbench.mask_names(self) -> List<Text> { @masks.keys() }
 
 pub fn Workbench.run(edit self, line: Str, edit user: User) {
+  // The line's command does just what it should to the screen and the masks.
+  claim if succeeds {
+    parsed = command.parse(line, (old @screen)?.bounds())
+    is_outcome(parsed, old self, has_yes: last User.confirm returned true, after: self)
+  }
+
   // A blit over the whole screen needs a yes that was given for this very line.
   claim before blit.by_words(screen, request) {
     if request.covers(screen) { last User.confirm returned true }
   }
 
   // A line with a mistake in it changes nothing.
-  claim if fails { self == old self }
+  claim if fails { identical(self, old self) }
 
   parsed = command.parse(line, @screen?.bounds()) else return
   match take parsed {

@@ -1,0 +1,44 @@
+// What each command should do to the workbench. `Workbench.run` claims to do just this.
+part of workbench
+
+// `has_yes` is whether the user said yes to a question that was asked for this command.
+spec fn is_outcome(parsed: Command?, before: Workbench, has_yes: Bool, after: Workbench) -> Bool {
+  given = parsed else return identical(after, before)  // It's a blank line or a comment.
+  is_next_screen(given, before, has_yes, after.screen)
+    and are_next_masks(given, before, after.masks)
+    and after.has_quit == (before.has_quit or given is :quit)
+}
+
+spec fn is_next_screen(given: Command, before: Workbench, has_yes: Bool, after: Bitmap?) -> Bool {
+  match given {
+    :screen(width, height, depth) => after is some(screen)
+      and screen.width == width
+      and screen.height == height
+      and screen.depth == depth
+      and screen.is_blank()
+    :fill(area, paint) => {
+      (some(snapshot), some(screen)) = (before.screen, after) else return false
+      pattern.is_result(area, paint, snapshot, screen)
+    }
+    :blit(_, _, _, _) => {
+      (some(snapshot), some(screen)) = (before.screen, after) else return false
+      request = requested_blit(given, before.masks) else return false
+      if request.covers(snapshot) and not has_yes { return screen == snapshot }
+      blit.is_result(request, snapshot, screen)
+    }
+    :define_mask(_, _) | :show_mask(_) | :show(_) | :help | :quit => after == before.screen
+  }
+}
+
+spec fn are_next_masks(given: Command, before: Workbench, after: Map<Text, Mask>) -> Bool {
+  :define_mask(name, mask) = given else return identical(after, before.masks)
+  after.get(name) == mask
+    and every other: Text { other == name or after.get(other) == before.masks.get(other) }
+}
+
+// It's none for any other command, and for a blit whose mask doesn't exist.
+spec fn requested_blit(given: Command, masks: Map<Text, Mask>) -> Blit? {
+  :blit(operation, source, destination, mask_name) = given else return none
+  name = mask_name else return Blit { operation, source, destination }
+  Blit { operation, source, destination, mask: try masks.get(name) }
+}
