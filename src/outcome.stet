@@ -42,3 +42,27 @@ spec fn requested_blit(given: Command, masks: Map<Text, Mask>) -> Blit? {
   name = mask_name else return Blit { operation, source, destination }
   Blit { operation, source, destination, mask: try masks.get(name) }
 }
+
+// Whether the workbench has the screen and the mask that a command needs, and its value fits.
+spec fn is_possible(given: Command, bench: Workbench) -> Bool {
+  match given {
+    :fill(_, :solid(value)) => bench.screen is some(screen) and value < 1 << screen.depth
+    :fill(_, :pattern(_)) | :show(_) => bench.screen is not none
+    :blit(_, _, _, _) => bench.screen is not none and requested_blit(given, bench.masks) is not none
+    :show_mask(name) => bench.masks.has(name)
+    :screen(_, _, _) | :define_mask(_, _) | :help | :quit => true
+  }
+}
+
+spec fn is_whole_screen_blit(given: Command, bench: Workbench) -> Bool {
+  bench.screen is some(screen)
+    and requested_blit(given, bench.masks) is some(request)
+    and request.covers(screen)
+}
+
+spec fn has_changed_every_pixel(before: Bitmap?, after: Bitmap?) -> Bool {
+  (some(snapshot), some(screen)) = (before, after) else return false
+  screen.has_shape_of(snapshot) and every y in 0..screen.height {
+    every x in 0..screen.width { screen.get(x, y) != snapshot.get(x, y) }
+  }
+}

@@ -35,6 +35,25 @@ pub fn Workbench.run(edit self, line: Str, edit user: User) {
     if request.covers(screen) { last User.confirm returned true }
   }
 
+  // Only such a blit asks, and it asks once.
+  claim User.confirm.calls.size <= 1
+  claim if succeeds {
+    parsed = command.parse(line, (old @screen)?.bounds())
+    (User.confirm called) == (parsed is some(given) and is_whole_screen_blit(given, old self))
+  }
+
+  // What must never happen, worded without the rules: a no that changes something, or a blit that
+  // changes every pixel without a yes.
+  claim if User.confirm returned false { identical(self, old self) }
+  claim if command.parse(line, (old @screen)?.bounds()) returns some(:blit(_, _, _, _)) {
+    if has_changed_every_pixel(old @screen, @screen) { succeeds and User.confirm returned true }
+  }
+
+  // A command is refused if it can't be carried out or its question gets no answer, and only then.
+  claim if command.parse(line, (old @screen)?.bounds()) returns parsed {
+    fails == ((parsed is some(given) and not is_possible(given, old self)) or User.confirm failed _)
+  }
+
   // A line with a mistake in it changes nothing.
   claim if fails { identical(self, old self) }
 
@@ -111,6 +130,8 @@ fn summary(request: Blit, plan: Plan) -> Text {
 }
 
 fn Workbench.show(self, area: Rect) {
+  claim fails == (@screen is none)
+
   screen = @screen else fail command.no_screen()
   part = area.clipped(screen.width, screen.height) else return report_nothing_left()
   print_dump(screen, part)
