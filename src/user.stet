@@ -62,7 +62,17 @@ fn edit_line(edit editor: prompt.Input, mask_names: [Text]) -> prompt.LineResult
   }
 }
 
+spec fn is_yes(line: Str) -> Bool { line.trim().lower_ascii() is "y" | "yes" }
+
 pub fn User.confirm(edit self, question: Str) -> Bool {
+  // A yes comes from the user, and never from a default, an interruption or the end of the input.
+  claim before prompt.confirm(_, default) { default != true }
+  claim if succeeds and result {
+    last prompt.confirm returned true or (last User.next_line returned some(line) and is_yes(line))
+  }
+
+  claim User.next_line.calls.size <= 1
+
   if not @is_interactive() { return @confirm_by_next_line(question) }
   terminal.prompt(screen => with ScreenIo = screen {
     prompt.confirm(question, false) catch _ { false }  // Ctrl-C and Ctrl-D count as a no.
