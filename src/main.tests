@@ -1,7 +1,9 @@
 // These tests run the real main on a simulated machine.
+import random
 import sim
 import extra/tui
 import server/scenarios { CommandResult, HostProcess, becomes_true, run_command, start_command }
+import ./model { Area, Model, Operand }
 
 fn with_tool(scene: fn()) { scenarios.run(main, autostart: false, scene) }
 
@@ -159,6 +161,16 @@ test "a mistake is reported, and the next line still runs" with scenarios {
   })
 }
 
+test "a blit or a dump needs a framebuffer" with scenarios {
+  line = each("blit copy 0,0,1,1 1,1", "show 0,0,1,1", "show")
+  with_tool(() => {
+    expect piped([line]) == CommandResult {
+      exit_code: 1,
+      stderr: "line 1: there's no framebuffer yet: try `screen 32 16 4`\n",
+    }
+  })
+}
+
 test "a complaint doesn't pass on escape codes or bad bytes" with scenarios {
   with_tool(() => {
     result = run_command("", input: concat(["\u{1b}[31m", [0xff]]))
@@ -193,6 +205,94 @@ test "no mix of commands crashes it" (junk: Text) with scenarios {
     expect result.stdout.contains("2 by 2 pixels")
     expect result.exit_code == if result.stderr.is_empty() { 0 } else { 1 }
   })
+}
+
+fn pick<T: Copy>(edit rng: random.Rng, choices: [T]) -> T { choices[rng.below(choices.size)] }
+
+// These mostly overlap, and often hang over an edge or cover the whole screen.
+fn any_operand(edit rng: random.Rng, whole: Area) -> Operand {
+  (width, height) = (whole.width, whole.height)
+  match rng.below(8) {
+    0 | 1 | 2 => :all
+    3 => :area(Area { x: -999_000_000, y: -7, width: 1_000_000_000, height: 1_000_000_000 })
+    else => :area(Area {
+      x: rng.below(width + 2) - width / 4 - 1,
+      y: rng.below(height + 1) - 1,
+      width: rng.below(2 * width + 2),
+      height: rng.below(2 * height + 2),
+    })
+  }
+}
+
+fn type_any_blit(edit rng: random.Rng, edit bench: Model) {
+  whole = bench.whole()
+  source = any_operand(edit rng, whole)
+  destination: Operand = match rng.below(3) {
+    0 => source
+    1 => :corner(rng.below(whole.width + 2) - whole.width / 2 - 1, rng.below(3) - 1)
+    else => any_operand(edit rng, whole)
+  }
+
+  operation = pick(edit rng, model.operations)
+  mask = pick<Text?>(edit rng, [none, none, "a", "b"])
+  answer = pick<Text?>(edit rng, ["y", "y", "n", "", none])
+  bench.blit(operation, source, destination, mask, answer)
+}
+
+fn type_any_command(edit rng: random.Rng, edit bench: Model) {
+  whole = bench.whole()
+  target = any_operand(edit rng, whole)
+  pattern = pick(edit rng, model.patterns)
+  name = pick<Text>(edit rng, ["a", "b"])
+  (width, height) = (1 + rng.below(2 * whole.width), 1 + rng.below(2 * whole.height))
+  too_large = 1 << bench.depth
+  match rng.below(16) {
+    0 => bench.screen(1 + rng.below(12), 1 + rng.below(4), 1 + rng.below(32))
+    1 | 2 => bench.fill(target, pattern)
+    3 => bench.fill(target, "{pick(edit rng, [rng.below(too_large), too_large - 1, too_large])}")
+    4 => bench.patterned_mask(name, width, height, pattern)
+    5 | 6 =>
+      bench.draw_mask(name, List.filled_by(height, _ => List.filled_by(width, _ => rng.below(2))))
+    7 => bench.show_mask(name)
+    8 => bench.show(target)
+    else => type_any_blit(edit rng, edit bench)
+  }
+}
+
+// Runs random commands through the real main, with a dump of the whole screen after each one.
+fn compare_with_model(seed: u32, width: Int, height: Int, depth: Int, commands: Int) {
+  var rng = random.new(seed), bench = Model()
+  bench.screen(width, height, depth)
+  bench.fill(:all, "count")
+  for _ in 0..commands {
+    type_any_command(edit rng, edit bench)
+    bench.show(:all)
+  }
+
+  result = run_command("", input: bench.input.join("\n"))
+  printed = result.stdout.lines().map(line => line.words().list().join(" "))
+  expect printed == bench.output
+  expect result.stderr.lines().map(line => "{line.cut(':').0}")
+    == bench.refused_lines.map(number => "line {number}")
+  expect result.exit_code == if bench.refused_lines.is_empty() { 0 } else { 1 }
+}
+
+type Width = Int where 1 <= it <= 70
+type Height = Int where 1 <= it <= 4
+type Depth = Int where 1 <= it <= 32
+
+test "random sessions print what the model does" (
+  seed: u32,
+  width: Width,
+  height: Height,
+  depth: Depth,
+) with scenarios {
+  with_tool(() => compare_with_model(seed, width, height, depth, commands: 20))
+}
+
+test "sessions on a wide screen print what the model does" with scenarios {
+  depth = each(1, 4, 8, 15, 16, 24, 32)
+  with_tool(() => compare_with_model(u32(depth), 301, 3, depth, commands: 30))
 }
 
 test "help needs no framebuffer" with scenarios {
@@ -243,9 +343,10 @@ test "a command can be recalled and edited" with scenarios {
 test "at a terminal, only a yes lets a whole-screen blit through" with scenarios {
   with_tool(() => {
     app = start_at_terminal()
-    for refusal in ["n\r", "\r", "\u{3}"] {
+    for refusal in ["n\r", "\r", "\u{3}", "\u{4}"] {
       press(app, "blit set all all\r", "Apply it? [y/N]")
       press(app, refusal, "skipped\nblitter>")
+      press(app, "show\r", "0  0 0\nblitter>")
     }
 
     press(app, "blit invert all all\r", "Apply it? [y/N]")
