@@ -13,6 +13,7 @@
 4. Nothing is read or written outside the framebuffer, wherever I put the rectangles.
 5. The word-at-a-time path leaves exactly the framebuffer that going one pixel at a time would.
 6. A blit over the whole screen happens only after I've said yes to it.
+7. Only `screen`, `fill` and `blit` change the screen, and only defining a mask changes the masks. A refused command changes neither.
 
 ## Other rules that a user would notice
 - The source clips a blit even if the operation ignores it, as `invert`, `set` and `clear` do. A source of `all` is then the easy choice.
@@ -20,6 +21,7 @@
 - A blit or a fill that's clipped away entirely says so, and isn't a mistake.
 - A blit dumps its whole clipped destination, however large. A fill prints only the rectangle that it filled.
 - A pattern starts at its rectangle's corner, even if that's off the screen, and keeps the low bits of a value that's too large. A solid value that's too large is refused.
+- `noise` gives the same values each time for a rectangle of the same width. A shallower pixel keeps their low bits.
 - Coordinates and rectangle sides go up to 1,000,000,000. Coordinates can be as far negative.
 - `screen` replaces the framebuffer without asking, and keeps the masks. Defining a mask again replaces it.
 - At the whole-screen question, Enter, Ctrl-C and Ctrl-D mean no. In a script, a blank line means no. If the next line isn't an answer, the blit is skipped as a mistake and that line runs as a command.

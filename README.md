@@ -41,17 +41,27 @@ Tab completes commands, operations, patterns and mask names. Up recalls a comman
 You can also pipe in a script. A line that starts with `#` is a comment, and the line after a whole-screen blit answers its question with `y` or `n`. A mistake is reported with its line number, the script goes on, and the exit code is 1.
 
 ## What's proved
-These hold for every framebuffer, depth, pair of rectangles, mask and operation.
-- A blit gives what reading the whole source from a snapshot would, however the rectangles overlap. Each operation follows its truth table, bit by bit.
+These hold for every framebuffer, depth, pair of rectangles, mask and operation. Those about a command start from what its line was parsed as, and end at the pixels that it leaves.
+- After a `blit` command, the screen is what reading the whole source from a snapshot would give, for the rectangles and the named mask that were asked for, however they overlap. Each operation follows its truth table, bit by bit.
 - No pixel outside the clipped destination changes, and nor does one whose mask bit is zero.
+- The word-at-a-time path, which the workbench uses, leaves exactly the same framebuffer as the pixel-at-a-time one, and always finishes.
+- A blit that covers the whole screen asks once, and no other command asks. It's applied after a yes, and otherwise nothing changes. So no blit changes every pixel without a yes.
+- In a script, only a next line of `y` or `yes` counts as a yes. At a terminal, only a yes from the prompt library does, and yes is never its default.
+- A `fill` gives each pixel of its rectangle the value or the pattern that was asked for, and changes no other. A pattern's pixels, even those of `noise`, depend only on the depth, the rectangle's size and their place in it.
+- `screen` gives a framebuffer of zeros, of the size and depth that were asked for. `show`, `mask`, `help`, `quit`, comments and blank lines leave the screen alone.
+- Only defining a mask changes the masks, and it changes only the one that it names.
+- A command that parses is refused just when it lacks its framebuffer or its mask, its value doesn't fit a pixel, or its question gets no answer. A refused line changes neither the screen nor the masks.
 - Nothing reads or writes outside the framebuffer or a mask, whether it's a blit, a fill or a dump.
-- A blit always finishes.
-- A fill gives each pixel of its rectangle the value or the pattern that was asked for, and changes no other.
-- The word-at-a-time path, which the workbench uses, leaves exactly the same framebuffer as the pixel-at-a-time one.
-- A blit that covers the whole screen is applied only if a question asked for that command came back as a yes. Reading the answer is only tested.
-- A command that's refused leaves the framebuffer and the masks as they were.
 
-The claims to start from are in src/blit.stet and src/workbench.stet.
+Start from `Workbench.run` in src/workbench.stet. Its claims rest on src/outcome.stet, src/blit.stet and src/pattern.stet, which say what each command should do.
 
 ## What's only tested
-Turning a typed line into a blit, the operations' names (against X11's numbering), the values of `noise` and how scattered they are, the dumps and messages, line editing and completion. Blits are also compared with a separate snapshot model, and the scripts in test/ run the built program at the largest size and at a real terminal.
+- Turning a typed line into a command, which includes what `all` stands for, the operations' names (against X11's numbering) and a mask's bits.
+- Everything that's printed, including which pixels a dump shows and the direction that a blit reports.
+- The values of `noise`, which are pinned at 1, 4 and 32 bits, and how scattered they are at 1 and 32 bits.
+- Reading lines and running them in turn, the keys that answer the question at a terminal, line editing and completion.
+
+Random sessions run through the real main, and their output is compared with that of a separate plain model (src/model.tests), which has all but the `circle` and `noise` patterns. The scripts in test/ run the built program at the largest size and at a real terminal.
+
+## What's checked at run time
+The program's own indexes and arithmetic are proved safe, apart from the count of input lines and the depth of the call that falls back to plain lines. Libraries keep their own checks, and nothing is proved about running out of memory.
