@@ -7,6 +7,7 @@ import io
 import printf
 import ./bitmap
 import ./command { Mistake }
+import ./completion
 import ./user { User }
 import ./workbench { Workbench }
 
@@ -28,7 +29,7 @@ fn main() -> u8 {
   }
 
   while not bench.has_quit {
-    line = user.next_line(bench.mask_names()) else break
+    line = user.next_line(typed => completion.complete(typed, bench.mask_names())) else break
     bench.run(line, edit user) catch Mistake(mistake) {
       message = printf.replace_control_chars(mistake.message)  // It may quote what was typed.
       if user.is_interactive() {

@@ -3,8 +3,8 @@ import io
 import screen_io { Interrupted, ScreenIo }
 import terminal
 import extra/prompt
+import extra/term_ui { Completions }
 import ./command { Mistake }
-import ./completion
 
 type Source = editor(prompt.Input) | plain(io.Reader)
 
@@ -22,11 +22,14 @@ pub fn User.new() -> User {
 
 pub fn User.is_interactive(self) -> Bool { @source is :editor(_) }
 
-// Returns none when the input has ended. `mask_names` are offered as completions.
-pub fn User.next_line(edit self, mask_names: [Text] = []) -> Text? {
+// Returns none when the input has ended. `complete` is called at each Tab.
+pub fn User.next_line(
+  edit self,
+  complete: fn(Str) -> Completions = term_ui.no_completions,
+) -> Text? {
   while @unread.is_empty() {
     // A paste can put several lines in one entry.
-    entry = try @read_entry(mask_names)
+    entry = try @read_entry(complete)
     for line in entry.split('\n') { @unread.push_back(line) }
   }
 
@@ -34,14 +37,14 @@ pub fn User.next_line(edit self, mask_names: [Text] = []) -> Text? {
   @unread.pop_front()
 }
 
-fn User.read_entry(edit self, mask_names: [Text]) -> Text? {
+fn User.read_entry(edit self, complete: fn(Str) -> Completions) -> Text? {
   match edit @source {
     :plain(reader) => (try reader.read_line()).utf8_lossy()
     :editor(editor) => {
-      typed = edit_line(edit editor, mask_names) catch terminal.NoTerminal(_) {
+      typed = edit_line(edit editor, complete) catch terminal.NoTerminal(_) {
         // This terminal can't move its cursor, or no output goes to it.
         @source = :plain(io.stdin())
-        return @read_entry(mask_names)
+        return @read_entry(complete)
       }
 
       match typed {
@@ -54,9 +57,9 @@ fn User.read_entry(edit self, mask_names: [Text]) -> Text? {
 }
 
 // A signal ends the input, and then the program.
-fn edit_line(edit editor: prompt.Input, mask_names: [Text]) -> prompt.LineResult {
+fn edit_line(edit editor: prompt.Input, complete: fn(Str) -> Completions) -> prompt.LineResult {
   terminal.prompt(screen => with ScreenIo = screen {
-    editor.read(typed => completion.complete(typed, mask_names)) catch _ { :eof }
+    editor.read(complete) catch _ { :eof }
   }) catch Interrupted(_) {
     :eof
   }
