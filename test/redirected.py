@@ -1,5 +1,5 @@
 #!/usr/bin/env python3
-"""Types at the built program through a real pseudo-terminal, with its output sent elsewhere."""
+"""Types at the built program through a real pseudo-terminal, wherever its output is sent."""
 import fcntl, os, pty, select, signal, struct, termios
 
 # Like `| tee log`, but it always loses the race with the program's next prompt.
@@ -33,8 +33,19 @@ class Session:
 
 signal.alarm(120)
 
-# Each row of a dump starts at the left margin, so it needs a carriage return.
-session = Session(SLOW_PIPE)
-session.press("screen 2 2 4\n", "4 bits each")
-session.press("show\n", "   0 1\r\n0  0 0\r\n1  0 0\r\n")
-session.quit()
+# Wherever the output goes, I see the question, and each row of a dump starts at the left margin.
+DUMP = "   0 1\n0  f f\n1  f f\n"
+for term in ["xterm", "dumb"]:
+    for errors in ["", "2>/dev/null", "2>&1"]:
+        for output in ["", SLOW_PIPE]:
+            session = Session(f"{errors} {output}", term)
+            session.press("screen 2 2 4\n", "4 bits each")
+            session.press("blit set all all\n", "Apply it?")
+            session.press("y\n", DUMP.replace("\n", "\r\n"))
+            session.quit()
+
+    session = Session("> log", term)
+    session.press("screen 2 2 4\nblit set all all\n", "Apply it?")
+    session.press("y\n", "y")
+    session.quit()
+    assert open("log").read().endswith(DUMP), session.name
