@@ -5,6 +5,7 @@
 - **What if the two rectangles, or the mask, differ in size?** Here nothing is stretched or tiled. Their top left corners are lined up, and the blit covers only what they have in common.
 - **When does a blit "cover the whole screen"?** Here it's when the destination is still the whole screen after clipping, whatever the mask's bits and the operation are. So scrolling everything by one row doesn't ask.
 - **How large may a framebuffer be?** The spec gives no limit. Here a side is at most 16,384 pixels and a pixel at most 32 bits, so that a typo can't ask for more than 1 GiB.
+- **Should commands be editable while the output is redirected, as in `| tee log`?** Here they aren't, because the line editor skews the dumps that come back through a pipe. The other choice is to keep the editor and accept that.
 
 ## Rules that must always hold
 1. A blit gives what I'd get by reading the whole source from a snapshot taken before it began, however the rectangles overlap.
@@ -25,5 +26,5 @@
 - Coordinates and rectangle sides go up to 1,000,000,000. Coordinates can be as far negative.
 - `screen` replaces the framebuffer without asking, and keeps the masks. Defining a mask again replaces it.
 - At the whole-screen question, Enter, Ctrl-C and Ctrl-D mean no. In a script, a blank line means no. If the next line isn't an answer, the blit is skipped as a mistake and that line runs as a command.
-- At a terminal, mistakes don't affect the exit code. One that can't move its cursor (TERM=dumb) is read like a script.
+- At a terminal, mistakes don't affect the exit code. One that can't move its cursor (TERM=dumb) is read like a script, and so is any terminal while the output is redirected. The question still shows there.
 - Nothing is saved, so history lasts for one session.

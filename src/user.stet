@@ -12,12 +12,13 @@ pub type User { source: Source, unread: Deque<Text> = Deque(), pub readonly line
 
 pub fn User.new() -> User {
   User {
-    source: if Terminal.is_terminal(:input) {
-      :editor(prompt.Input("blitter> ", []))
-    } else {
-      :plain(io.stdin())
-    },
+    source: if can_edit() { :editor(prompt.Input("blitter> ", [])) } else { :plain(io.stdin()) },
   }
+}
+
+// The editor puts the terminal in raw mode, which would skew a dump that came late through a pipe.
+fn can_edit() -> Bool {
+  Terminal.is_terminal(:input) and Terminal.is_terminal(:output)
 }
 
 pub fn User.is_interactive(self) -> Bool { @source is :editor(_) }
@@ -42,7 +43,7 @@ fn User.read_entry(edit self, complete: fn(Str) -> Completions) -> Text? {
     :plain(reader) => (try reader.read_line()).utf8_lossy()
     :editor(editor) => {
       typed = edit_line(edit editor, complete) catch terminal.NoTerminal(_) {
-        // This terminal can't move its cursor, or no output goes to it.
+        // This terminal can't move its cursor.
         @source = :plain(io.stdin())
         return @read_entry(complete)
       }
@@ -84,7 +85,7 @@ pub fn User.confirm(edit self, question: Str) -> Bool {
 
 // If a script forgot to give an answer, its next line is kept as a command.
 fn User.confirm_by_next_line(edit self, question: Str) -> Bool {
-  Console.print("{question} [y/N]")
+  print_question("{question} [y/N]")
   unanswered = Mistake { message: "skipped, since the next line has to answer y or n" }
   line = @next_line() else fail unanswered
   match line.trim().lower_ascii() {
@@ -95,5 +96,14 @@ fn User.confirm_by_next_line(edit self, question: Str) -> Bool {
       @line_number -= 1
       fail unanswered
     }
+  }
+}
+
+// Someone who's typing has to see the question, even if the output goes to a file.
+fn print_question(question: Str) {
+  if Terminal.is_terminal(:input) and Terminal.is_terminal(:error) {
+    io.print_error(question)
+  } else {
+    Console.print(question)
   }
 }
