@@ -379,3 +379,12 @@ test "a dumb terminal gets plain lines" with scenarios {
     expect visible_text(app).ends_with("0  #")
   })
 }
+
+test "a dumb terminal isn't offered Tab or Up" with scenarios {
+  with_tool(() => {
+    app = start_command("TERM=dumb", has_terminal: true)
+    app.type_text("quit\r")
+    expect app.wait_for_exit(1s) == 0
+    expect not visible_text(app).contains("Tab")
+  })
+}
