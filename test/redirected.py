@@ -34,6 +34,8 @@ class Session:
 signal.alarm(120)
 
 # Wherever the output goes, I see the question, and each row of a dump starts at the left margin.
+# I'm offered the editor's keys just when I get the editor, which is on a terminal that can move its
+# cursor and shows the output directly.
 DUMP = "   0 1\n0  f f\n1  f f\n"
 for term in ["xterm", "dumb"]:
     for errors in ["", "2>/dev/null", "2>&1"]:
@@ -42,6 +44,9 @@ for term in ["xterm", "dumb"]:
             session.press("screen 2 2 4\n", "4 bits each")
             session.press("blit set all all\n", "Apply it?")
             session.press("y\n", DUMP.replace("\n", "\r\n"))
+            has_editor = term == "xterm" and output == ""
+            assert (b"blitter> " in session.seen) == has_editor, session.name
+            assert (b"Tab completes" in session.seen) == has_editor, session.name
             session.quit()
 
     session = Session("> log", term)
