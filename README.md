@@ -64,4 +64,4 @@ Start from `Workbench.run` in src/workbench.stet. Its claims rest on src/outcome
 Random sessions run through the real main, and their output is compared with that of a separate plain model (src/model.tests), which has all but the `circle` and `noise` patterns. The scripts in test/ run the built program at the largest size and at a real terminal.
 
 ## What's checked at run time
-The program's own indexes and arithmetic are proved safe, apart from the count of input lines and the depth of the call that falls back to plain lines. Libraries keep their own checks, and nothing is proved about running out of memory.
+The program's own indexes and arithmetic are proved safe, apart from the count of input lines. Libraries keep their own checks, and nothing is proved about running out of memory.

@@ -16,9 +16,11 @@ pub fn User.new() -> User {
   }
 }
 
-// The editor puts the terminal in raw mode, which would skew a dump that came late through a pipe.
 fn can_edit() -> Bool {
-  Terminal.is_terminal(:input) and Terminal.is_terminal(:output)
+  // The editor puts the terminal in raw mode, which would skew a dump that came late through a
+  // pipe.
+  if not (Terminal.is_terminal(:input) and Terminal.is_terminal(:output)) { return false }
+  terminal.prompt(_ => true) catch terminal.NoTerminal(_) { false }  // It can't move its cursor.
 }
 
 pub fn User.is_interactive(self) -> Bool { @source is :editor(_) }
@@ -41,18 +43,10 @@ pub fn User.next_line(
 fn User.read_entry(edit self, complete: fn(Str) -> Completions) -> Text? {
   match edit @source {
     :plain(reader) => (try reader.read_line()).utf8_lossy()
-    :editor(editor) => {
-      typed = edit_line(edit editor, complete) catch terminal.NoTerminal(_) {
-        // This terminal can't move its cursor.
-        @source = :plain(io.stdin())
-        return @read_entry(complete)
-      }
-
-      match typed {
-        :text(entry) => entry
-        :interrupted => ""
-        :eof => none
-      }
+    :editor(editor) => match edit_line(edit editor, complete) {
+      :text(entry) => entry
+      :interrupted => ""
+      :eof => none
     }
   }
 }
