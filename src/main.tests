@@ -179,6 +179,21 @@ test "a complaint doesn't pass on escape codes or bad bytes" with scenarios {
   })
 }
 
+test "masks that are named in Latin-1 aren't taken for each other" with scenarios {
+  with_tool(() => {
+    input = concat(["# caf", [0xe9], "\nmask ", [0xe9], " 1\nmask ", [0xe8], " 0\nmask ", [0xe9]])
+    expect run_command("", input: input) == CommandResult {
+      exit_code: 1,
+      stderr: """
+        line 2: a mask's name has to be in UTF-8
+        line 3: a mask's name has to be in UTF-8
+        line 4: there's no mask named `\u{fffd}`
+
+        """,
+    }
+  })
+}
+
 fn any_rect() -> Text {
   places = ["0", "1", "-1", "6", "7", "1000000000", "-1000000000", "1000000001", ""]
   sides = ["0", "1", "3", "7", "8", "1000000000", "-1"]
