@@ -194,6 +194,20 @@ test "masks that are named in Latin-1 aren't taken for each other" with scenario
   })
 }
 
+test "a name finds only the mask that was defined with the same bytes" (
+  stem: Text,
+  ending: u8,
+  other_ending: u8,
+) with scenarios {
+  defined = concat(["m", stem, [ending]]).filter(byte => not byte.is_space())
+  asked = concat(["m", stem, [other_ending]]).filter(byte => not byte.is_space())
+  with_tool(() => {
+    result = run_command("", input: concat(["mask ", defined, " 1\nmask ", asked]))
+    is_valid = defined.utf8() is some(name) and not name.contains("\u{fffd}")
+    expect result.stdout.ends_with("0  #\n") == (is_valid and asked == defined)
+  })
+}
+
 fn any_rect() -> Text {
   places = ["0", "1", "-1", "6", "7", "1000000000", "-1000000000", "1000000001", ""]
   sides = ["0", "1", "3", "7", "8", "1000000000", "-1"]
