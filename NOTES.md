@@ -25,6 +25,7 @@
 - `noise` gives the same values each time for a rectangle of the same width. A shallower pixel keeps their low bits.
 - Coordinates and rectangle sides go up to 1,000,000,000. Coordinates can be as far negative.
 - `screen` replaces the framebuffer without asking, and keeps the masks. Defining a mask again replaces it.
+- A mask's name is any word in UTF-8 that doesn't have the replacement character, U+FFFD. A comment can have any bytes.
 - At the whole-screen question, Enter, Ctrl-C and Ctrl-D mean no. In a script, a blank line means no. If the next line isn't an answer, the blit is skipped as a mistake and that line runs as a command.
 - At a terminal, mistakes don't affect the exit code. One that can't move its cursor (TERM=dumb) is read like a script, and so is any terminal while the output is redirected. The question still shows there.
 - Nothing is saved, so history lasts for one session.

@@ -50,8 +50,8 @@ pub fn parse(line: Str, whole: Rect?) -> Command? {
     )
     (:fill, [area, value]) => :fill(rect(area, whole), paint(value))
     (:mask, [name]) => :show_mask(name)
-    (:mask, [name, rows]) => :define_mask(name, drawn_mask(rows))
-    (:mask, [name, size, design]) => :define_mask(name, patterned_mask(size, design))
+    (:mask, [name, rows]) => :define_mask(mask_name(name), drawn_mask(rows))
+    (:mask, [name, size, design]) => :define_mask(mask_name(name), patterned_mask(size, design))
     (:blit, [name, from, to]) => blit(name, from, to, none, whole)
     (:blit, [name, from, to, mask]) => blit(name, from, to, mask, whole)
     (:show, []) => :show(rect("all", whole))
@@ -72,6 +72,12 @@ fn blit(name: Str, from: Str, to: Str, mask: Str?, whole: Rect?) -> Command {
   }
 
   :blit(operation, source, destination, mask)
+}
+
+// Every byte that isn't UTF-8 is read as U+FFFD, so names that had such bytes can't be told apart.
+fn mask_name(word: Str) -> Str {
+  if word.contains("\u{fffd}") { fail Mistake { message: "a mask's name has to be in UTF-8" } }
+  word
 }
 
 // Reads rows of bits, such as 010/111/010.
