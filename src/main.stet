@@ -8,12 +8,20 @@ import printf
 import ./bitmap
 import ./command { Mistake }
 import ./completion
+import ./row
 import ./user { User }
 import ./workbench { Workbench }
 
-// Pixels are only written by a command, so the claims on `Workbench.run` cover every change.
+// Only a command makes a bitmap or writes its pixels, so the claims on `Workbench.run` cover that.
+claim never uses bitmap.Bitmap.new except [Workbench.run]
 claim never uses bitmap.Bitmap.set except [Workbench.run]
 claim never uses bitmap.Bitmap.set_run except [Workbench.run]
+
+// One workbench lasts for the whole session.
+claim before Workbench.new { Workbench.new never called }
+
+// The pixel-at-a-time path is only there to be proved against.
+claim never uses row.by_pixels
 
 // Tries raster operations on an in-memory framebuffer. It reads commands from standard input, and
 // `help` lists them.

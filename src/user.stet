@@ -61,14 +61,25 @@ fn edit_line(edit editor: prompt.Input, complete: fn(Str) -> Completions) -> pro
 }
 
 spec fn is_yes(line: Str) -> Bool { line.trim().lower_ascii() is "y" | "yes" }
+spec fn is_no(line: Str) -> Bool { line.trim().lower_ascii() is "n" | "no" | "" }
 
 pub fn User.confirm(edit self, question: Str) -> Bool {
   // A yes comes from the user, and never from a default, an interruption or the end of the input.
   claim before prompt.confirm(_, default) { default != true }
-  claim if succeeds and result {
-    last prompt.confirm returned true or (last User.next_line returned some(line) and is_yes(line))
+  claim if succeeds {
+    result
+      == (last prompt.confirm returned true
+        or (last User.next_line returned some(line) and is_yes(line)))
   }
 
+  // The user always gets to answer, and a line is refused just when it's neither a yes nor a no.
+  claim terminal.prompt called or User.next_line called
+  claim if succeeds {
+    prompt.confirm called or last User.next_line returned some(_)
+  }
+
+  claim if last User.next_line returned some(line) { succeeds == (is_yes(line) or is_no(line)) }
+  claim if fails Mistake { .. } { User.next_line called }
   claim User.next_line.calls.size <= 1
 
   if not @is_interactive() { return @confirm_by_next_line(question) }
