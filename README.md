@@ -61,7 +61,7 @@ Start from `Workbench.run` in src/workbench.stet. Its claims rest on src/outcome
 - The values of `noise`, which are pinned at 1, 4 and 32 bits, and how scattered they are at 1 and 32 bits.
 - Reading lines and running them in turn, the keys that answer the question at a terminal, line editing and completion.
 
-Random sessions run through the real main, and their output is compared with that of a separate plain model (src/model.tests), which has all but the `circle` and `noise` patterns. The scripts in test/ run the built program at the largest size and at a real terminal.
+Random sessions run through the real main, and their output is compared with that of a separate plain model (src/model.tests), which has every pattern but `noise`. The scripts in test/ run the built program at the largest size, on long scripts, and at a real terminal with its output redirected or not.
 
 ## What's checked at run time
 The program's own indexes and arithmetic are proved safe, apart from the count of input lines. Libraries keep their own checks, and nothing is proved about running out of memory.

@@ -1,3 +1,4 @@
+import ./bitmap
 import ./pattern
 
 fn dumped(depth: Int, area: Rect) -> List<Text> {
@@ -28,4 +29,35 @@ test "labels that are wider than a pixel skip columns" {
        97  99  101 103
     0  0 1 2 3 4 5 6
     """
+}
+
+type Column = Int where 0 <= it < bitmap.max_side
+type Width = Int where 1 <= it <= 40
+
+test "each label starts right above the column that it names" (
+  x: Column,
+  width: Width,
+  depth: bitmap.Depth,
+) {
+  y = each(0, 10)
+  area = Rect { x, y, width: min(width, bitmap.max_side - x), height: 1 }
+  var lines = List<Text>()
+  each_line(Bitmap(x + area.width, 11, depth), area, line => lines.push(line))
+
+  labels = lines[0].words().list()
+  cell_starts = word_starts(lines[1])[1..]
+  expect labels[0] == "{x}"
+  expect cell_starts.size == area.width
+  for index, start in word_starts(lines[0]) {
+    expect cell_starts.find(start).map(across => x + across) == labels[index].to_int()
+  }
+}
+
+fn word_starts(line: Str) -> List<Int> {
+  var starts = List<Int>()
+  for at, byte in line.bytes {
+    if byte != ' ' and (at == 0 or line[at - 1] == ' ') { starts.push(at) }
+  }
+
+  starts
 }

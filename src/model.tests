@@ -15,7 +15,7 @@ pub const operations: List<Text> = [
 ]
 
 pub const patterns: List<Text> = [
-  "checker", "columns", "rows", "diagonal", "border", "ramp", "count",
+  "checker", "columns", "rows", "diagonal", "border", "circle", "ramp", "count",
 ]
 
 pub type Model {
@@ -182,10 +182,18 @@ fn pattern_at(name: Str, area: Area, x: Int, y: Int) -> Int {
     "rows" => down % 2 == 0
     "diagonal" => (across + down) % 4 == 0
     "border" => not (area.has(x - 1, y - 1) and area.has(x + 1, y + 1))
+    "circle" => is_in_ellipse(area, across, down)
     else => panic("the model has no such pattern")
   }
 
   if is_lit { -1 } else { 0 }
+}
+
+// Whether the pixel's center is in the ellipse.
+fn is_in_ellipse(area: Area, across: Int, down: Int) -> Bool {
+  u = (F64(across) + 0.5) / F64(area.width) - 0.5
+  v = (F64(down) + 0.5) / F64(area.height) - 0.5
+  u * u + v * v <= 0.25
 }
 
 fn combine(operation: Str, source: Int, destination: Int, depth: Int) -> Int {
