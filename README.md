@@ -36,7 +36,7 @@ invert 0,0,2,3 to 6,0,2,3 (clipped): bottom to top, right to left
 
 A rectangle is `X,Y,WIDTH,HEIGHT` or `all`, and may reach off the screen. A destination can be just `X,Y`, to take the source's size. Dumps are in hex, or in `.` and `#` at one bit.
 
-Tab completes commands, operations, patterns and mask names. Up recalls a command to edit, and Ctrl-R searches for one. A blit that covers the whole screen asks first.
+When its input and output are both a terminal, Tab completes commands, operations, patterns and mask names. Up recalls a command to edit, and Ctrl-R searches for one. A blit that covers the whole screen asks first.
 
 You can also pipe in a script. A line that starts with `#` is a comment, and the line after a whole-screen blit answers its question with `y` or `n`. A mistake is reported with its line number, the script goes on, and the exit code is 1.
 
