@@ -1,14 +1,8 @@
 # Notes
 
 ## Open questions about the spec
-- **What does "invert" invert?** Here it flips the destination and ignores the source's pixels, as in X11. `copy-inverted` writes the flipped source.
-- **What if the two rectangles, or the mask, differ in size?** Here nothing is stretched or tiled. Their top left corners are lined up, and the blit covers only what they have in common.
-- **When does a blit "cover the whole screen"?** Here it's when the destination is still the whole screen after clipping, whatever the mask's bits and the operation are. So scrolling everything by one row doesn't ask.
-- **How large may a framebuffer be?** The spec gives no limit. Here a side is at most 16,384 pixels and a pixel at most 32 bits, so that a typo can't ask for more than 1 GiB.
-- **Do operation names "complete as they are typed" without a key?** Here it takes Tab. The other choice is to show the rest of the name after each letter, which needs a line editor of our own.
 - **Should Ctrl-C stop just a long dump, fill or blit?** Here it ends the program, and the framebuffer is lost. A blit dumps its whole destination, which can be over 2 GB of text. The other choices are to go back to the prompt, or to cut a large dump short.
 - **May a pasted script answer the whole-screen question?** Here, where the terminal marks a paste, the question waits for keys. A pasted `y` or `n` is then an unknown command, and the rest of the paste runs whatever the answer, even Ctrl-C. The other choice is to take the next pasted line as the answer, as in a pipe.
-- **Should commands be editable while the output is redirected, as in `| tee log`?** Here they aren't, because the line editor skews the dumps that come back through a pipe. The other choice is to keep the editor and accept that.
 
 ## Rules that must always hold
 1. A blit gives what I'd get by reading the whole source from a snapshot taken before it began, however the rectangles overlap.
@@ -20,6 +14,11 @@
 7. Only `screen`, `fill` and `blit` change the screen, and only defining a mask changes the masks. A refused command changes neither.
 
 ## Other rules that a user would notice
+- `invert` flips the destination and ignores the source's pixels. `copy-inverted` writes the flipped source.
+- If the two rectangles, or the mask, differ in size, nothing is stretched or tiled. Their top left corners are lined up, and the blit covers only what they have in common.
+- A blit covers the whole screen when its destination is still the whole screen after clipping, whatever the mask's bits and the operation are. So scrolling everything by one row doesn't ask.
+- A side of the framebuffer is at most 16,384 pixels, and a pixel at most 32 bits.
+- Names complete with Tab, and not by themselves.
 - The source clips a blit even if the operation ignores it, as `invert`, `set` and `clear` do. A source of `all` is then the easy choice.
 - A blit goes backward (bottom to top, right to left) when its destination is lower than its source, or level with it and to the right, whether or not they overlap.
 - A blit or a fill that's clipped away entirely says so, and isn't a mistake.
@@ -30,5 +29,6 @@
 - `screen` replaces the framebuffer without asking, and keeps the masks. Defining a mask again replaces it.
 - A mask's name is any word in UTF-8 that doesn't have the replacement character, U+FFFD. A comment can have any bytes.
 - At the whole-screen question, Enter, Ctrl-C and Ctrl-D mean no in the line editor. In a script, a blank line means no. If the next line isn't an answer, the blit is skipped as a mistake and that line runs as a command.
-- At a terminal, mistakes don't affect the exit code. One that can't move its cursor (TERM=dumb) is read like a script, and so is any terminal while the output is redirected. The question still shows there.
+- In the line editor, mistakes don't affect the exit code.
+- There's no line editor while the output is redirected, as in `| tee log`, or on a terminal that can't move its cursor (TERM=dumb). Lines are then read like a script, and the question still shows on the terminal.
 - Nothing is saved, so history lasts for one session.
