@@ -338,7 +338,7 @@ test "it takes no arguments" with scenarios {
 }
 
 fn visible_text(app: HostProcess) -> Text {
-  var pane = tui.Pane.new(80, 24, 0)
+  var pane = tui.Pane.new(80, 100, 0)  // It's tall, so that nothing scrolls away.
   _ = pane.push(app.terminal_output().bytes)
   pane.frame(0).text().trim_end()
 }
@@ -393,10 +393,58 @@ test "Tab completes commands, operations and masks" with scenarios {
   })
 }
 
+// Returns the keys that paste these lines and press Enter.
+fn paste(lines: [Str]) -> Text { "\u{1b}[200~{lines.join("\r")}\u{1b}[201~\r" }
+
 test "pasted lines run in order" with scenarios {
   with_tool(() => {
     app = start_at_terminal()
-    press(app, "\u{1b}[200~fill all 3\rshow\u{1b}[201~\r", "0  3 3\nblitter>")
+    press(app, paste(["fill all 3", "show"]), "0  3 3\nblitter>")
+  })
+}
+
+fn start_with_count() -> HostProcess {
+  app = start_command("", has_terminal: true)
+  press(app, "", "blitter>")
+  press(app, "screen 4 2 4\r", "4 bits each\nblitter>")
+  press(app, "fill all count\r", "filled 0,0,4,2\nblitter>")
+  app
+}
+
+const asking = "This blit covers the whole screen. Apply it? [y/N]"
+const counted = "   0 1 2 3\n0  0 1 2 3\n1  4 5 6 7\n"
+const inverted = "   0 1 2 3\n0  f e d c\n1  b a 9 8\n"
+
+test "a pasted no answers the question" with scenarios {
+  with_tool(() => {
+    app = start_with_count()
+    press(
+      app,
+      paste(["blit invert all all", "n", "show"]),
+      "{asking} n\nskipped\n{counted}blitter>",
+    )
+  })
+}
+
+test "each pasted blit gets its own answer" with scenarios {
+  with_tool(() => {
+    app = start_with_count()
+    press(
+      app,
+      paste(["blit invert all all", " YES ", "blit clear all all", "no", "show"]),
+      "{asking} YES\ninvert 0,0,4,2 to 0,0,4,2: top to bottom, left to right\n{inverted}"
+        + "{asking} no\nskipped\n{inverted}blitter>",
+    )
+  })
+}
+
+test "the question waits unless the very next pasted line answers it" with scenarios {
+  with_tool(() => {
+    app = start_with_count()
+    press(app, paste(["blit invert all all", "", "y", "show"]), asking)
+    press(app, "n\r", "{asking} n\nskipped\nunknown command `y`: try `help`\n{counted}blitter>")
+    press(app, paste(["blit invert all all", ""]), asking)
+    press(app, "n\r", "{asking} n\nskipped\nblitter>")
   })
 }
 
