@@ -1,6 +1,7 @@
 // These tests run the real main on a simulated machine.
 import random
 import sim
+import tasks
 import extra/tui
 import server/scenarios { CommandResult, HostProcess, becomes_true, run_command, start_command }
 import ./model { Area, Model, Operand }
@@ -446,6 +447,81 @@ test "the question waits unless the very next pasted line answers it" with scena
     press(app, paste(["blit invert all all", ""]), asking)
     press(app, "n\r", "{asking} n\nskipped\nblitter>")
   })
+}
+
+table PastedLine | text: Str             | answer: Str? {
+  flip           | "blit invert all all" | none
+  fill           | "fill all 7"          | none
+  show           | "show"                | none
+  blank          | ""                    | none
+  comment        | "# y"                 | none
+  near_yes       | "yes please"          | none
+  y              | "y"                   | "y"
+  yes            | "  yEs "              | "y"
+  n              | "N "                  | "n"
+  no             | "\tno"                | "n"
+}
+
+table Reply | keys: Str | answer: Str {
+  yes       | "y\r"     | "y"
+  no        | "n\r"     | "n"
+  enter     | "\r"      | "n"
+  ctrl_d    | "\u{4}"   | "n"
+}
+
+// What the commands have printed, in the model's form. It leaves out what was entered.
+fn printed_lines(app: HostProcess) -> List<Text> {
+  _ = tasks.sleep(10s)  // It's simulated time, and long enough for the program to need a key.
+  visible_text(app)
+    .lines()[1..]
+    .filter(line => not (line.starts_with("blitter>") or line.starts_with("         ")))
+    .filter(line => not line.is_blank())
+    .map(line => if line.starts_with(asking) { "{asking}" } else { line.words().list().join(" ") })
+}
+
+// Pastes the lines, and replies at the keyboard just when the paste doesn't answer a question.
+fn compare_paste_with_model(edit rng: random.Rng, lines: [PastedLine]) {
+  app = start_with_count()
+  var bench = Model(), at = 0
+  bench.screen(4, 2, 4)
+  bench.fill(:all, "count")
+  app.type_text(paste(lines.map(line => line.text)))
+  while at < lines.size {
+    line = lines[at]
+    at += 1
+    match line {
+      :flip => if lines.get(at)?.answer is some(answer) {
+        at += 1
+        bench.blit("invert", :all, :all, none, "{answer}")
+      } else {
+        expect printed_lines(app) == bench.output + ["{asking}"]
+        expect visible_text(app).ends_with(asking)
+        reply = pick(edit rng, Reply.all)
+        app.type_text(reply.keys)
+        bench.blit("invert", :all, :all, none, "{reply.answer}")
+      }
+      :fill => bench.fill(:all, "7")
+      :show => bench.show(:all)
+      :blank | :comment => {}
+      :near_yes | :y | :yes | :n | :no => bench.report_unknown(line.text)
+    }
+  }
+
+  expect printed_lines(app) == bench.output
+  app.type_text("show\r")
+  bench.show(:all)
+  expect printed_lines(app) == bench.output
+}
+
+test "any paste prints what the model does, and waits just for the answers that it lacks" (
+  seed: u32,
+) with scenarios {
+  var rng = random.new(seed), lines = List<PastedLine>()
+  for _ in 0..=rng.below(8) {
+    lines.push(if rng.below(3) == 0 { :flip } else { pick(edit rng, PastedLine.all) })
+  }
+
+  with_tool(() => compare_paste_with_model(edit rng, lines))
 }
 
 test "a dumb terminal gets plain lines" with scenarios {

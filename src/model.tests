@@ -138,6 +138,11 @@ fn Model.confirm(edit self, answer: Str?) -> Bool {
   line == "y"
 }
 
+// At a terminal, a mistake is printed among the output.
+pub fn Model.report_unknown(edit self, line: Str) {
+  @output.push("unknown command `{line.words().list()[0]}`: try `help`")
+}
+
 fn Model.refuse(edit self) { @refused_lines.push(@input.size) }
 
 fn Model.resolve(self, operand: Operand) -> Area {

@@ -63,6 +63,11 @@ fn edit_line(edit editor: prompt.Input, complete: fn(Str) -> Completions) -> pro
 spec fn is_yes(line: Str) -> Bool { line.trim().lower_ascii() is "y" | "yes" }
 spec fn is_no(line: Str) -> Bool { line.trim().lower_ascii() is "n" | "no" | "" }
 
+// Unlike a script's blank line, a pasted one isn't an answer.
+spec fn User.has_pasted_answer(self) -> Bool {
+  @unread.first() is some(line) and line.trim().lower_ascii() is "y" | "yes" | "n" | "no"
+}
+
 pub fn User.confirm(edit self, question: Str) -> Bool {
   // A yes comes from the user, and never from a default, an interruption or the end of the input.
   claim before prompt.confirm(_, default) { default != true }
@@ -81,6 +86,18 @@ pub fn User.confirm(edit self, question: Str) -> Bool {
   claim if last User.next_line returned some(line) { succeeds == (is_yes(line) or is_no(line)) }
   claim if fails Mistake { .. } { User.next_line called }
   claim User.next_line.calls.size <= 1
+
+  // In the editor, the very next pasted line answers if it can, and only otherwise is a key
+  // awaited.
+  claim if (old self).is_interactive() {
+    if (old self).has_pasted_answer() {
+      terminal.prompt never called
+        and last User.next_line returned line
+        and line == (old @unread).first()
+    } else {
+      terminal.prompt called and User.next_line never called
+    }
+  }
 
   if not @is_interactive() { return @confirm_by_next_line(question) }
   terminal.prompt(screen => with ScreenIo = screen {
