@@ -2,7 +2,6 @@
 
 ## Open questions about the spec
 - **Should Ctrl-C stop just a long dump, fill or blit?** Here it ends the program, and the framebuffer is lost. A blit dumps its whole destination, which can be over 2 GB of text. The other choices are to go back to the prompt, or to cut a large dump short.
-- **May a pasted script answer the whole-screen question?** Here, where the terminal marks a paste, the question waits for keys. A pasted `y` or `n` is then an unknown command, and the rest of the paste runs whatever the answer, even Ctrl-C. The other choice is to take the next pasted line as the answer, as in a pipe.
 
 ## Rules that must always hold
 1. A blit gives what I'd get by reading the whole source from a snapshot taken before it began, however the rectangles overlap.
@@ -10,7 +9,7 @@
 3. No pixel whose mask bit is zero changes.
 4. Nothing is read or written outside the framebuffer, wherever I put the rectangles.
 5. The word-at-a-time path leaves exactly the framebuffer that going one pixel at a time would.
-6. A blit over the whole screen happens only after I've said yes to it.
+6. A blit over the whole screen happens only after a yes that was typed or pasted for that very blit.
 7. Only `screen`, `fill` and `blit` change the screen, and only defining a mask changes the masks. A refused command changes neither.
 
 ## Other rules that a user would notice
@@ -29,6 +28,8 @@
 - `screen` replaces the framebuffer without asking, and keeps the masks. Defining a mask again replaces it.
 - A mask's name is any word in UTF-8 that doesn't have the replacement character, U+FFFD. A comment can have any bytes.
 - At the whole-screen question, Enter, Ctrl-C and Ctrl-D mean no in the line editor. In a script, a blank line means no. If the next line isn't an answer, the blit is skipped as a mistake and that line runs as a command.
+- In the line editor, the pasted line right after a whole-screen blit answers its question if it's `y`, `yes`, `n` or `no`, in any case and with any spaces around it. The question is still shown, with that answer. After any other line, even a blank one, or none, the question waits for the keyboard, and then the rest of the paste runs.
+- Up recalls a paste whole, with its answers, and they count again when I enter it. So do those in lines that I join with Alt-Enter.
 - In the line editor, mistakes don't affect the exit code.
 - There's no line editor while the output is redirected, as in `| tee log`, or on a terminal that can't move its cursor (TERM=dumb). Lines are then read like a script, and the question still shows on the terminal.
 - Nothing is saved, so history lasts for one session.

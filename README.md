@@ -36,7 +36,7 @@ invert 0,0,2,3 to 6,0,2,3 (clipped): bottom to top, right to left
 
 A rectangle is `X,Y,WIDTH,HEIGHT` or `all`, and may reach off the screen. A destination can be just `X,Y`, to take the source's size. Dumps are in hex, or in `.` and `#` at one bit.
 
-When its input and output are both a terminal, Tab completes commands, operations, patterns and mask names. Up recalls a command to edit, and Ctrl-R searches for one. A blit that covers the whole screen asks first.
+When its input and output are both a terminal, Tab completes commands, operations, patterns and mask names. Up recalls a command to edit, and Ctrl-R searches for one. A blit that covers the whole screen asks first, and in a paste, a `y` or an `n` on the very next line answers.
 
 You can also pipe in a script. A line that starts with `#` is a comment, and the line after a whole-screen blit answers its question with `y` or `n`. A mistake is reported with its line number, the script goes on, and the exit code is 1.
 
@@ -47,6 +47,7 @@ These hold for every framebuffer, depth, pair of rectangles, mask and operation.
 - The word-at-a-time path, which the workbench uses, leaves exactly the same framebuffer as the pixel-at-a-time one, and always finishes.
 - A blit that covers the whole screen asks once, and no other command asks. It's applied after a yes, and otherwise nothing changes. So no blit changes every pixel without a yes.
 - A yes is a next line that reads `y` or `yes`, or a yes from the terminal's prompt, where it's never the default. Each of those counts as a yes, and nothing else does. A next line that reads `n` or `no`, or is blank, is a no, and any other is no answer.
+- In the line editor, the question waits for a key just when the very next pasted line isn't `y`, `yes`, `n` or `no`, and no later line answers it.
 - A `fill` gives each pixel of its rectangle the value or the pattern that was asked for, and changes no other. A pattern's pixels, even those of `noise`, depend only on the depth, the rectangle's size and their place in it.
 - `screen` gives a framebuffer of zeros, of the size and depth that were asked for. `show`, `mask`, `help`, `quit`, comments and blank lines leave the screen alone.
 - Only defining a mask changes the masks, and it changes only the one that it names.

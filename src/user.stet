@@ -30,7 +30,11 @@ pub fn User.next_line(
   edit self,
   complete: fn(Str) -> Completions = term_ui.no_completions,
 ) -> Text? {
+  claim if (old @unread).first() is some(line) { succeeds and result == line }
+
   while @unread.is_empty() {
+    invariant (old @unread).is_empty() or @unread == old @unread
+
     // A paste can put several lines in one entry.
     entry = try @read_entry(complete)
     for line in entry.split('\n') { @unread.push_back(line) }
@@ -100,6 +104,12 @@ pub fn User.confirm(edit self, question: Str) -> Bool {
   }
 
   if not @is_interactive() { return @confirm_by_next_line(question) }
+  if @unread.first() is some(line) and not line.is_blank() and parse_answer(line) is some(answer) {
+    Console.print("{question} [y/N] {line.trim()}")
+    _ = @next_line()
+    return answer
+  }
+
   terminal.prompt(screen => with ScreenIo = screen {
     prompt.confirm(question, false) catch _ { false }  // Ctrl-C and Ctrl-D count as a no.
   })
@@ -110,14 +120,18 @@ fn User.confirm_by_next_line(edit self, question: Str) -> Bool {
   print_question("{question} [y/N]")
   unanswered = Mistake { message: "skipped, since the next line has to answer y or n" }
   line = @next_line() else fail unanswered
+  parse_answer(line) else {
+    @unread.push_front(line)
+    @line_number -= 1
+    fail unanswered
+  }
+}
+
+fn parse_answer(line: Str) -> Bool? {
   match line.trim().lower_ascii() {
     "y" | "yes" => true
     "n" | "no" | "" => false
-    else => {
-      @unread.push_front(line)
-      @line_number -= 1
-      fail unanswered
-    }
+    else => none
   }
 }
 
