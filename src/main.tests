@@ -449,6 +449,17 @@ test "the question waits unless the very next pasted line answers it" with scena
   })
 }
 
+test "Ctrl-C at the question drops the rest of the paste, and a no lets it run" with scenarios {
+  (key, rows) = each(("\u{3}", counted), ("n\r", "0  7 7 7 7\n1  7 7 7 7\n"))
+  with_tool(() => {
+    app = start_with_count()
+    press(app, paste(["blit invert all all", "fill all 7"]), asking)
+    press(app, key, "blitter>")
+    expect visible_text(app).contains("\nskipped\n")
+    press(app, "show\r", "{rows}blitter>")
+  })
+}
+
 table PastedLine | text: Str             | answer: Str? {
   flip           | "blit invert all all" | none
   fill           | "fill all 7"          | none
