@@ -473,11 +473,15 @@ table PastedLine | text: Str             | answer: Str? {
   no             | "\tno"                | "n"
 }
 
-table Reply | keys: Str | answer: Str {
-  yes       | "y\r"     | "y"
-  no        | "n\r"     | "n"
-  enter     | "\r"      | "n"
-  ctrl_d    | "\u{4}"   | "n"
+table Reply     | keys: Str         | answer: Str | drops_paste: Bool {
+  yes           | "y\r"             | "y"         | false
+  no            | "n\r"             | "n"         | false
+  enter         | "\r"              | "n"         | false
+  ctrl_d        | "\u{4}"           | "n"         | false
+  ctrl_c        | "\u{3}"           | "n"         | true
+  ctrl_c_thrice | "\u{3}\u{3}\u{3}" | "n"         | true
+  abandoned_yes | "y\u{3}"          | "n"         | true
+  corrected_yes | "yy\r\u{7f}\r"    | "y"         | false
 }
 
 // What the commands have printed, in the model's form. It leaves out what was entered.
@@ -510,6 +514,7 @@ fn compare_paste_with_model(edit rng: random.Rng, lines: [PastedLine]) {
         reply = pick(edit rng, Reply.all)
         app.type_text(reply.keys)
         bench.blit("invert", :all, :all, none, "{reply.answer}")
+        if reply.drops_paste { break }
       }
       :fill => bench.fill(:all, "7")
       :show => bench.show(:all)
