@@ -27,7 +27,7 @@
 - Coordinates and rectangle sides go up to 1,000,000,000. Coordinates can be as far negative.
 - `screen` replaces the framebuffer without asking, and keeps the masks. Defining a mask again replaces it.
 - A mask's name is any word in UTF-8 that doesn't have the replacement character, U+FFFD. A comment can have any bytes.
-- At the whole-screen question, Enter, Ctrl-C and Ctrl-D mean no in the line editor. In a script, a blank line means no. If the next line isn't an answer, the blit is skipped as a mistake and that line runs as a command.
+- At the whole-screen question, Enter, Ctrl-C and Ctrl-D mean no in the line editor, and Ctrl-C also drops the pasted lines that haven't run. In a script, a blank line means no. If the next line isn't an answer, the blit is skipped as a mistake and that line runs as a command.
 - In the line editor, the pasted line right after a whole-screen blit answers its question if it's `y`, `yes`, `n` or `no`, in any case and with any spaces around it. The question is still shown, with that answer. After any other line, even a blank one, or none, the question waits for the keyboard, and then the rest of the paste runs.
 - Up recalls a paste whole, with its answers, and they count again when I enter it. So do those in lines that I join with Alt-Enter.
 - In the line editor, mistakes don't affect the exit code.

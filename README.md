@@ -46,8 +46,8 @@ These hold for every framebuffer, depth, pair of rectangles, mask and operation.
 - No pixel outside the clipped destination changes, and nor does one whose mask bit is zero.
 - The word-at-a-time path, which the workbench uses, leaves exactly the same framebuffer as the pixel-at-a-time one, and always finishes.
 - A blit that covers the whole screen asks once, and no other command asks. It's applied after a yes, and otherwise nothing changes. So no blit changes every pixel without a yes.
-- A yes is a next line that reads `y` or `yes`, or a yes from the terminal's prompt, where it's never the default. Each of those counts as a yes, and nothing else does. A next line that reads `n` or `no`, or is blank, is a no, and any other is no answer.
-- In the line editor, the question waits for a key just when the very next pasted line isn't `y`, `yes`, `n` or `no`, and no later line answers it.
+- A yes is a next line that reads `y` or `yes`, or one of those entered at the question. Each of those counts as a yes, and nothing else does. A next line that reads `n` or `no`, or is blank, is a no, and any other is no answer.
+- In the line editor, the question waits for a key just when the very next pasted line isn't `y`, `yes`, `n` or `no`, and no later line answers it. Ctrl-C at the question drops the rest of the paste, and any other reply keeps it.
 - A `fill` gives each pixel of its rectangle the value or the pattern that was asked for, and changes no other. A pattern's pixels, even those of `noise`, depend only on the depth, the rectangle's size and their place in it.
 - `screen` gives a framebuffer of zeros, of the size and depth that were asked for. `show`, `mask`, `help`, `quit`, comments and blank lines leave the screen alone.
 - Only defining a mask changes the masks, and it changes only the one that it names.

@@ -74,17 +74,17 @@ spec fn User.has_pasted_answer(self) -> Bool {
 
 pub fn User.confirm(edit self, question: Str) -> Bool {
   // A yes comes from the user, and never from a default, an interruption or the end of the input.
-  claim before prompt.confirm(_, default) { default != true }
+  claim never uses prompt.Input.set_text
   claim if succeeds {
     result
-      == (last prompt.confirm returned true
+      == ((last prompt.Input.read returned :text(typed) and is_yes(typed))
         or (last User.next_line returned some(line) and is_yes(line)))
   }
 
   // The user always gets to answer, and a line is refused just when it's neither a yes nor a no.
   claim terminal.prompt called or User.next_line called
   claim if succeeds {
-    prompt.confirm called or last User.next_line returned some(_)
+    prompt.Input.read called or last User.next_line returned some(_)
   }
 
   claim if last User.next_line returned some(line) { succeeds == (is_yes(line) or is_no(line)) }
@@ -103,6 +103,15 @@ pub fn User.confirm(edit self, question: Str) -> Bool {
     }
   }
 
+  // Ctrl-C at the question drops the rest of the paste, and any other key keeps it.
+  claim if succeeds and terminal.prompt called {
+    if last prompt.Input.read returned :interrupted {
+      @unread.is_empty()
+    } else {
+      @unread == old @unread
+    }
+  }
+
   if not @is_interactive() { return @confirm_by_next_line(question) }
   if @unread.first() is some(line) and not line.is_blank() and parse_answer(line) is some(answer) {
     Console.print("{question} [y/N] {line.trim()}")
@@ -110,9 +119,21 @@ pub fn User.confirm(edit self, question: Str) -> Bool {
     return answer
   }
 
-  terminal.prompt(screen => with ScreenIo = screen {
-    prompt.confirm(question, false) catch _ { false }  // Ctrl-C and Ctrl-D count as a no.
-  })
+  @confirm_by_keys(question)
+}
+
+// `prompt.confirm` won't do here, since it doesn't tell Ctrl-C from Ctrl-D.
+fn User.confirm_by_keys(edit self, question: Str) -> Bool {
+  var editor = prompt.Input("{question} [y/N] ", [])
+  editor.drops_stray_enter = true
+  reply =
+    terminal.prompt(screen => with ScreenIo = screen { editor.read(validate: validate_answer) })
+  if reply is :interrupted { @unread.clear() }
+  reply is :text(line) and parse_answer(line) == true
+}
+
+fn validate_answer(before_cursor: Str, after_cursor: Str) -> term_ui.Validation {
+  if parse_answer(before_cursor + after_cursor) is none { :invalid("Type y or n.") } else { :valid }
 }
 
 // If a script forgot to give an answer, its next line is kept as a command.
