@@ -1,0 +1,69 @@
+#!/usr/bin/env python3
+"""Presses Ctrl-C while the built program is at work, at a real pseudo-terminal."""
+import os, signal, sys, termios, time
+
+sys.dont_write_bytecode = True
+from pty_session import exit_code, paste, press, spawn, start
+
+CTRL_C = "\x03"
+PROMPT = "blitter>"
+
+signal.alarm(300)
+
+# Ctrl-C stops a blit's dump, and keeps the screen, the masks and the history.
+pid, terminal = start()
+press(terminal, "screen 1920 1080 32\r", "bits each", PROMPT)
+press(terminal, "fill all count\r", "filled", PROMPT)
+press(terminal, "mask m 01/10\r", "2 by 2", PROMPT)
+press(terminal, "blit copy all 0,-16\r", "00007800")
+seen = press(terminal, CTRL_C * 3, "\ninterrupted\r\n", PROMPT)
+assert len(seen) < 200_000, len(seen)  # The whole dump is 18 MB.
+press(terminal, "\x1b[A", "blit copy all 0,-16")
+press(terminal, CTRL_C + "show 0,0,2,1\r", "0  00007800 00007801\r\n", PROMPT)
+press(terminal, "show 1918,1063,2,2\r", "001fa3fe 001fa3ff", "001f337e 001f337f", PROMPT)
+press(terminal, "mask m\r", "0  . #\r\n1  # .\r\n", PROMPT)
+press(terminal, "quit\r")
+assert exit_code(pid) == 0
+
+# It stops the other dumps too, and drops the rest of a paste.
+pid, terminal = start()
+press(terminal, paste("screen 1920 1080 32", "mask m 4000,4000 rows"), "a mask of", PROMPT)
+for dump, pixels in [("show", "00000000"), ("mask m", "# # #"), ("show 0,0,20,1080", "00000000")]:
+    press(terminal, paste(dump, "fill all 7"), pixels)
+    seen = press(terminal, CTRL_C, "\ninterrupted\r\n", PROMPT)
+    assert len(seen) < 150_000, len(seen)
+    press(terminal, "show 0,0,1,1\r", "0  00000000\r\n", PROMPT)
+
+# A fill that has begun is finished. The terminal echoes only while a command is at work.
+press(terminal, "screen 8192 8192 32\r", "bits each", PROMPT)
+press(terminal, "fill all count\r", "\r\n")
+while not termios.tcgetattr(terminal)[3] & termios.ECHO:
+    time.sleep(0.001)
+press(terminal, CTRL_C, "\ninterrupted\r\n", PROMPT)
+press(terminal, "show 8190,8191,2,1\r", "03fffffe 03ffffff", PROMPT)
+press(terminal, "\x04")
+assert exit_code(pid) == 0
+
+# A hang-up or a request to terminate still ends the program, even if nobody reads the dump.
+for ending in [signal.SIGHUP, signal.SIGTERM]:
+    for keys, shown in [("", ""), ("show\r", "00000000")]:
+        pid, terminal = start()
+        press(terminal, paste("screen 1920 1080 32", "show"), "00000000")
+        press(terminal, CTRL_C, "\ninterrupted\r\n", PROMPT)
+        press(terminal, keys, shown)
+        os.kill(pid, ending)
+        assert exit_code(pid) == -ending
+
+# Without the editor, Ctrl-C still ends the program.
+with open("script", "w") as script:
+    script.write("screen 1920 1080 32\nshow\n")
+for launch, is_typed in [
+    ('exec "$0" < script', False),
+    ('exec "$0" < <(cat script)', False),
+    ('TERM=dumb exec "$0"', True),
+    ('exec "$0" > >(cat)', True),
+]:
+    pid, terminal = spawn("bash", "-c", launch, os.environ["PROGRAM"])
+    press(terminal, "screen 1920 1080 32\nshow\n" if is_typed else "", "00000000")
+    press(terminal, CTRL_C)
+    assert exit_code(pid) == -signal.SIGINT, launch
