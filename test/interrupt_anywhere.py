@@ -1,0 +1,68 @@
+#!/usr/bin/env python3
+"""Presses Ctrl-C at random points of random pastes, and compares what's left with piped runs."""
+import os, random, signal, subprocess, sys, time
+
+sys.dont_write_bytecode = True
+from pty_session import exit_code, paste, press, start
+
+FRESH = ["mask m 1", "screen 512 256 32"]
+COMMANDS = [
+    "screen 400 300 24",
+    "fill all noise",
+    "fill 3,3,500,250 count",
+    "mask m 600,400 circle",
+    "mask m",
+    "blit xor all 1,1",
+    "blit invert all 0,-1 m",
+    "blit invert all all\ny",
+    "show",
+]
+
+# Dumps all that the workbench holds, between two markers.
+DUMP_ALL = ["show 0,0,0,0", "show", "mask m", "show 0,0,0,0"]
+MARKER = "nothing is left after clipping"
+
+
+def between_markers(output):
+    return output.replace(b"\r\n", b"\n").split(MARKER.encode())[-2]
+
+
+def state_after(lines):
+    script = "\n".join(FRESH + lines + DUMP_ALL).encode()
+    run = subprocess.run([os.environ["PROGRAM"]], input=script, capture_output=True, check=True)
+    return between_markers(run.stdout)
+
+
+def interrupt_a_paste(terminal, rng):
+    lines = rng.choices(COMMANDS, k=rng.randint(1, 4))
+
+    # The terminal can't hold the last dump, so the fill is still to come at the first Ctrl-C.
+    keys = paste(*FRESH, *lines, "show", "fill all 7")
+    press(terminal, keys, "bits each")
+    read_on(terminal, rng.choice([0, rng.randrange(600_000)]))
+    for _ in range(rng.choice([1, 2, 3, 300])):
+        time.sleep(rng.random() * rng.choice([0, 0.0002, 0.002]))
+        press(terminal, "\x03")
+    press(terminal, "", "\ninterrupted\r\n", "blitter>")
+
+    # Some of the commands have run to their end, and the rest not at all. No press is left over to
+    # cut the next dump short.
+    state = between_markers(press(terminal, paste(*DUMP_ALL), MARKER, MARKER, "blitter>"))
+    assert any(state == state_after(lines[:done]) for done in range(len(lines) + 1)), lines
+
+
+def read_on(terminal, size):
+    while size > 0:
+        size -= len(os.read(terminal, min(size, 65536)))
+
+
+signal.alarm(300)
+
+# `timeout` passes on the Ctrl-C that it gets, so each press reaches the program twice.
+for seed, parent in enumerate([[], ["timeout", "--foreground", "300"]]):
+    rng = random.Random(seed)
+    pid, terminal = start(*parent)
+    for _ in range(25):
+        interrupt_a_paste(terminal, rng)
+    press(terminal, "quit\r")
+    assert exit_code(pid) == 0
