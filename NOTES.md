@@ -1,7 +1,7 @@
 # Notes
 
 ## Open questions about the spec
-- **Should Ctrl-C stop just a long dump, fill or blit?** Here it ends the program, and the framebuffer is lost. A blit dumps its whole destination, which can be over 2 GB of text. The other choices are to go back to the prompt, or to cut a large dump short.
+None.
 
 ## Rules that must always hold
 1. A blit gives what I'd get by reading the whole source from a snapshot taken before it began, however the rectangles overlap.
@@ -11,6 +11,7 @@
 5. The word-at-a-time path leaves exactly the framebuffer that going one pixel at a time would.
 6. A blit over the whole screen happens only after a yes that was typed or pasted for that very blit.
 7. Only `screen`, `fill` and `blit` change the screen, and only defining a mask changes the masks. A refused command changes neither.
+8. Ctrl-C never leaves a command half done: the screen and the masks are either as they were before it, or as they'd be had it not been interrupted.
 
 ## Other rules that a user would notice
 - `invert` flips the destination and ignores the source's pixels. `copy-inverted` writes the flipped source.
@@ -30,6 +31,8 @@
 - At the whole-screen question, Enter, Ctrl-C and Ctrl-D mean no in the line editor, and Ctrl-C also drops the pasted lines that haven't run. In a script, a blank line means no. If the next line isn't an answer, the blit is skipped as a mistake and that line runs as a command.
 - In the line editor, the pasted line right after a whole-screen blit answers its question if it's `y`, `yes`, `n` or `no`, in any case and with any spaces around it. The question is still shown, with that answer. After any other line, even a blank one, or none, the question waits for the keyboard, and then the rest of the paste runs.
 - Up recalls a paste whole, with its answers, and they count again when I enter it. So do those in lines that I join with Alt-Enter.
+- In the line editor, Ctrl-C during a command stops or skips its dump, drops the pasted lines that haven't run, and says `interrupted` on a line of its own. The command still finishes its change, and prints its one-line summary. More presses neither end the program nor affect a later command.
+- `quit`, Ctrl-D, a hang-up and a request to terminate end the program. So does `kill -INT` at the prompt or the question, and Ctrl-C wherever there's no line editor.
 - In the line editor, mistakes don't affect the exit code.
 - There's no line editor while the output is redirected, as in `| tee log`, or on a terminal that can't move its cursor (TERM=dumb). Lines are then read like a script, and the question still shows on the terminal.
 - Nothing is saved, so history lasts for one session.

@@ -36,7 +36,7 @@ invert 0,0,2,3 to 6,0,2,3 (clipped): bottom to top, right to left
 
 A rectangle is `X,Y,WIDTH,HEIGHT` or `all`, and may reach off the screen. A destination can be just `X,Y`, to take the source's size. Dumps are in hex, or in `.` and `#` at one bit.
 
-When its input and output are both a terminal, Tab completes commands, operations, patterns and mask names. Up recalls a command to edit, and Ctrl-R searches for one. A blit that covers the whole screen asks first, and in a paste, a `y` or an `n` on the very next line answers.
+When its input and output are both a terminal, Tab completes commands, operations, patterns and mask names. Up recalls a command to edit, and Ctrl-R searches for one. A blit that covers the whole screen asks first, and in a paste, a `y` or an `n` on the very next line answers. Ctrl-C stops a dump and the rest of a paste, and keeps the screen, the masks and the history.
 
 You can also pipe in a script. A line that starts with `#` is a comment, and the line after a whole-screen blit answers its question with `y` or `n`. A mistake is reported with its line number, the script goes on, and the exit code is 1.
 
@@ -52,6 +52,7 @@ These hold for every framebuffer, depth, pair of rectangles, mask and operation.
 - `screen` gives a framebuffer of zeros, of the size and depth that were asked for. `show`, `mask`, `help`, `quit`, comments and blank lines leave the screen alone.
 - Only defining a mask changes the masks, and it changes only the one that it names.
 - A command that parses is refused just when it lacks its framebuffer or its mask, its value doesn't fit a pixel, or its question gets no answer. A refused line changes neither the screen nor the masks.
+- A command leaves the same screen and masks whether or not it sees a Ctrl-C in its dump. Once a Ctrl-C is seen, the pasted lines that haven't run are dropped before the next command.
 - Nothing reads or writes outside the framebuffer or a mask, whether it's a blit, a fill or a dump.
 
 Start from `Workbench.run` in src/workbench.stet. Its claims rest on src/outcome.stet, src/blit.stet and src/pattern.stet, which say what each command should do.
@@ -61,8 +62,9 @@ Start from `Workbench.run` in src/workbench.stet. Its claims rest on src/outcome
 - Everything that's printed, including which pixels a dump shows and the direction that a blit reports.
 - The values of `noise`, which are pinned at 1, 4 and 32 bits, and how scattered they are at 1 and 32 bits.
 - Reading lines and running them in turn, the keys that answer the question at a terminal, line editing and completion.
+- Catching Ctrl-C so that it doesn't end the program, stopping a dump promptly, and forgetting the presses before the next entry.
 
-Random sessions run through the real main, and their output is compared with that of a separate plain model (src/model.tests), which has every pattern but `noise`. The scripts in test/ run the built program at the largest size, on long scripts, and at a real terminal with its output redirected or not.
+Random sessions run through the real main, and their output is compared with that of a separate plain model (src/model.tests), which has every pattern but `noise`. So do random pastes, with each kind of reply to the question. The scripts in test/ run the built program at the largest size, on long scripts, at a real terminal with its output redirected or not, and with Ctrl-C pressed at random moments.
 
 ## What's checked at run time
 The program's own indexes and arithmetic are proved safe, apart from the count of input lines. Libraries keep their own checks, and nothing is proved about running out of memory.

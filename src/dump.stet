@@ -9,7 +9,7 @@ pub spec fn is_inside(area: Rect, image: Bitmap) -> Bool {
 }
 
 // The lines are passed on one at a time, since a whole dump can be far larger than the image.
-pub fn each_line(image: Bitmap, area: Rect, emit: fn(Str)) {
+pub fn each_line<E>(image: Bitmap, area: Rect, emit: fn(Str) fails E) {
   proved require is_inside(area, image)
 
   digits = image.depth.ceil_div(4)

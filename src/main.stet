@@ -31,13 +31,17 @@ Options is cli.Cli
 
 fn main() -> u8 {
   _ = cli.read<Options>("blitter") catch e { return cli.report(e) }
-  var bench = Workbench(), user = User(), has_failed = false
+  user.with_user(run_session)
+}
+
+fn run_session(take user: User) -> u8 {
+  var bench = Workbench(), has_failed = false
   if user.is_interactive() {
     Console.print("Type `help` for the commands. Tab completes, and Up recalls.")
   }
 
   while not bench.has_quit {
-    line = user.next_line(typed => completion.complete(typed, bench.mask_names())) else break
+    line = user.next_command(typed => completion.complete(typed, bench.mask_names())) else break
     bench.run(line, edit user) catch Mistake(mistake) {
       message = printf.replace_control_chars(mistake.message)  // It may quote what was typed.
       if user.is_interactive() {

@@ -148,6 +148,14 @@ test "with no answer, the blit is skipped and no command is lost" with scenarios
   })
 }
 
+test "a blank line is a no, and the next command runs" with scenarios {
+  with_tool(() => {
+    expect piped(["screen 4 2 4", "blit invert all all", "", "show"]) == CommandResult {
+      stdout: "4 by 2 pixels, 4 bits each\n{question}skipped\n   0 1 2 3\n0  0 0 0 0\n1  0 0 0 0\n",
+    }
+  })
+}
+
 test "a mistake is reported, and the next line still runs" with scenarios {
   with_tool(() => {
     expect piped(["fill 0,0,1,1 1", "screen 1 1 1", "fill all 2", "show"]) == CommandResult {

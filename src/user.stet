@@ -1,19 +1,22 @@
 // Where commands and answers come from: a line editor at a terminal, and plain lines otherwise.
 import io
-import screen_io { Interrupted, ScreenIo }
+import sockets
 import terminal
 import extra/prompt
 import extra/term_ui { Completions }
 import ./command { Mistake }
+import ./line_editor { LineEditor }
 
-type Source = editor(prompt.Input) | plain(io.Reader)
+type Source = editor(LineEditor) | plain(io.Reader)
 
 pub type User { source: Source, unread: Deque<Text> = Deque(), pub readonly line_number: Int = 0 }
 
-pub fn User.new() -> User {
-  User {
-    source: if can_edit() { :editor(prompt.Input("blitter> ", [])) } else { :plain(io.stdin()) },
-  }
+// With the editor, Ctrl-C is caught for the whole session. Without it, Ctrl-C ends the program.
+pub fn with_user<E>(session: fn(take User) -> u8 fails E) -> u8 {
+  if not can_edit() { return session(User { source: :plain(io.stdin()) }) }
+  sockets.receive_signals([:int], interrupts => session(User {
+    source: :editor(LineEditor(interrupts)),
+  }))
 }
 
 fn can_edit() -> Bool {
@@ -25,11 +28,32 @@ fn can_edit() -> Bool {
 
 pub fn User.is_interactive(self) -> Bool { @source is :editor(_) }
 
+// Whether the user has pressed Ctrl-C to stop what they last entered.
+pub fn User.has_interrupted(edit self) -> Bool {
+  match edit @source {
+    :editor(editor) => editor.is_interrupted()
+    :plain(_) => false
+  }
+}
+
 // Returns none when the input has ended. `complete` is called at each Tab.
-pub fn User.next_line(
-  edit self,
-  complete: fn(Str) -> Completions = term_ui.no_completions,
-) -> Text? {
+pub fn User.next_command(edit self, complete: fn(Str) -> Completions) -> Text? {
+  // Ctrl-C drops the pasted lines that haven't run, and otherwise they run in turn.
+  claim before User.next_line(user, _) {
+    if last User.has_interrupted returned true {
+      user.unread.is_empty()
+    } else {
+      last User.has_interrupted returned false and user.unread == old @unread
+    }
+  }
+
+  claim if succeeds { last User.next_line returned line and line == result }
+
+  if @has_interrupted() { @unread.clear() }
+  @next_line(complete)
+}
+
+fn User.next_line(edit self, complete: fn(Str) -> Completions = term_ui.no_completions) -> Text? {
   claim if (old @unread).first() is some(line) { succeeds and result == line }
 
   while @unread.is_empty() {
@@ -47,20 +71,11 @@ pub fn User.next_line(
 fn User.read_entry(edit self, complete: fn(Str) -> Completions) -> Text? {
   match edit @source {
     :plain(reader) => (try reader.read_line()).utf8_lossy()
-    :editor(editor) => match edit_line(edit editor, complete) {
+    :editor(editor) => match editor.read_entry(complete) {
       :text(entry) => entry
       :interrupted => ""
       :eof => none
     }
-  }
-}
-
-// A signal ends the input, and then the program.
-fn edit_line(edit editor: prompt.Input, complete: fn(Str) -> Completions) -> prompt.LineResult {
-  terminal.prompt(screen => with ScreenIo = screen {
-    editor.read(complete) catch _ { :eof }
-  }) catch Interrupted(_) {
-    :eof
   }
 }
 
@@ -122,12 +137,8 @@ pub fn User.confirm(edit self, question: Str) -> Bool {
   @confirm_by_keys(question)
 }
 
-// `prompt.confirm` won't do here, since it doesn't tell Ctrl-C from Ctrl-D.
 fn User.confirm_by_keys(edit self, question: Str) -> Bool {
-  var editor = prompt.Input("{question} [y/N] ", [])
-  editor.drops_stray_enter = true
-  reply =
-    terminal.prompt(screen => with ScreenIo = screen { editor.read(validate: validate_answer) })
+  reply = line_editor.ask("{question} [y/N] ", validate_answer)
   if reply is :interrupted { @unread.clear() }
   reply is :text(line) and parse_answer(line) == true
 }

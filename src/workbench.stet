@@ -1,4 +1,5 @@
 // Carries out commands, and prints what they did.
+import screen_io { Interrupted }
 import ./bitmap { Bitmap, Mask }
 import ./bits
 import ./blit
@@ -12,6 +13,9 @@ import ./plan { Blit, Plan }
 import ./user { User }
 
 part outcome
+
+// Checking for Ctrl-C at every line would slow a narrow dump by a quarter.
+const bytes_between_checks = 1024
 
 pub type Workbench {
   screen: Bitmap? = none,
@@ -70,11 +74,11 @@ pub fn Workbench.run(edit self, line: Str, edit user: User) {
     }
     :show_mask(name) => {
       mask = find_mask(@masks, name)
-      print_dump(mask, mask.bounds())
+      print_dump(mask, mask.bounds(), edit user)
     }
     :blit(operation, source, destination, mask) =>
       @blit(operation, source, destination, mask, edit user)
-    :show(area) => @show(area)
+    :show(area) => @show(area, edit user)
     :help => Console.print(help.text())
     :quit => @has_quit = true
   }
@@ -111,7 +115,7 @@ fn Workbench.blit(
 
   blit.by_words(edit screen, request)
   Console.print(summary(request, plan))
-  print_dump(screen, plan.destination())
+  print_dump(screen, plan.destination(), edit user)
 }
 
 fn find_mask(masks: Map<Text, Mask>, name: Str) -> read Mask {
@@ -129,18 +133,27 @@ fn summary(request: Blit, plan: Plan) -> Text {
   "{plan.operation.word} {source.text()} to {destination.text()}{note}: {plan.direction().description}"
 }
 
-fn Workbench.show(self, area: Rect) {
+fn Workbench.show(self, area: Rect, edit user: User) {
   claim fails == (@screen is none)
 
   screen = @screen else fail command.no_screen()
   part = area.clipped(screen.width, screen.height) else return report_nothing_left()
-  print_dump(screen, part)
+  print_dump(screen, part, edit user)
 }
 
-fn print_dump(image: Bitmap, area: Rect) {
+fn print_dump(image: Bitmap, area: Rect, edit user: User) {
   proved require dump.is_inside(area, image)
 
-  dump.each_line(image, area, line => Console.print(line))
+  var bytes_until_check = 0
+  dump.each_line(image, area, line => {
+    if bytes_until_check <= 0 {
+      if user.has_interrupted() { fail Interrupted {} }
+      bytes_until_check = bytes_between_checks
+    }
+
+    Console.print(line)
+    bytes_until_check -= line.size
+  }) catch Interrupted(_) {}
 }
 
 fn report_nothing_left() { Console.print("nothing is left after clipping") }
