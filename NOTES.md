@@ -31,8 +31,7 @@ None.
 - At the whole-screen question, Enter, Ctrl-C and Ctrl-D mean no in the line editor, and Ctrl-C also drops the pasted lines that haven't run. In a script, a blank line means no. If the next line isn't an answer, the blit is skipped as a mistake and that line runs as a command.
 - In the line editor, the pasted line right after a whole-screen blit answers its question if it's `y`, `yes`, `n` or `no`, in any case and with any spaces around it. The question is still shown, with that answer. After any other line, even a blank one, or none, the question waits for the keyboard, and then the rest of the paste runs.
 - Up recalls a paste whole, with its answers, and they count again when I enter it. So do those in lines that I join with Alt-Enter.
-- In the line editor, Ctrl-C during a command stops or skips its dump, drops the pasted lines that haven't run, and says `interrupted` on a line of its own. The command still finishes its change, and prints its one-line summary. More presses neither end the program nor affect a later command.
-- `quit`, Ctrl-D, a hang-up and a request to terminate end the program. So does `kill -INT` at the prompt or the question, and Ctrl-C wherever there's no line editor.
+- In the line editor, Ctrl-C during a command stops or skips its dump, drops the pasted lines that haven't run, and says `interrupted` on a line of its own. The command still finishes its change, and prints its one-line summary. More presses neither end the program nor affect a later command. Without the editor, Ctrl-C ends the program.
 - In the line editor, mistakes don't affect the exit code.
 - There's no line editor while the output is redirected, as in `| tee log`, or on a terminal that can't move its cursor (TERM=dumb). Lines are then read like a script, and the question still shows on the terminal.
 - Nothing is saved, so history lasts for one session.
