@@ -11,6 +11,11 @@ pub spec fn Rect.has(self, x: Int, y: Int) -> Bool {
   @x <= x < @x + @width and @y <= y < @y + @height
 }
 
+// Whether it has a pixel, and could be on a screen.
+pub spec fn Rect.is_box(self) -> Bool {
+  0 <= @x < @x + @width <= max_coordinate and 0 <= @y < @y + @height <= max_coordinate
+}
+
 // What's left of a blit along one axis after clipping. It has `size` pixels, which start at
 // `source` and `destination` on the screen, and at `offset` from the corner of the unclipped
 // rectangles.

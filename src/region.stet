@@ -1,0 +1,122 @@
+// A set of pixels of any shape, such as the visible part of a window. It's kept as bands of rows
+// that have the same runs, so its cost depends on its outline and not on its area.
+import ./geometry { Coordinate, Length, Rect }
+import ./runs { Change, Run }
+
+type Band { top: Length, bottom: Length, row: List<Run> }
+
+pub type Region { bands: List<Band> = [] }
+  claim are_banded(@bands)
+
+// The bands go from top to bottom. None is empty, and two that touch have different runs.
+spec fn are_banded(bands: [Band]) -> Bool {
+  (every band in bands {
+    band.top < band.bottom and band.row.size > 0 and runs.are_longest(band.row)
+  })
+    and (every j in 0..bands.size {
+      every i in 0..j { bands[i].bottom <= bands[j].top }
+    })
+    and every i in 1..bands.size {
+      bands[i - 1].bottom < bands[i].top or bands[i - 1].row != bands[i].row
+    }
+}
+
+pub spec fn Region.has(self, x: Int, y: Int) -> Bool {
+  any band in @bands { band.top <= y < band.bottom and runs.has(band.row, x) }
+}
+
+// One of the rectangles that a clip is made from. The first is added to nothing.
+pub data Term { change: Change, area: Rect }
+
+// Whether the terms leave this pixel in, when they're applied from left to right.
+pub spec fn is_left_in(terms: [Term], x: Int, y: Int) -> Bool {
+  term = terms.last() else return false
+  if term.area.has(x, y) { term.change is :plus } else { is_left_in(terms[..terms.size - 1], x, y) }
+}
+
+// Applies the terms, and keeps what's on a screen of this size.
+pub fn Region.new(terms: [Term], width: Length, height: Length) -> Region {
+  claim every x: Int, y: Int {
+    result.has(x, y) == (0 <= x < width and 0 <= y < height and is_left_in(terms, x, y))
+  }
+
+  screen = Rect { x: 0, y: 0, width, height }
+  var region = Region {}
+  for term in terms {
+    part = term.area.clipped(width, height) else continue
+    region = region.combine(term.change, Region.of(part), screen)
+  }
+
+  region
+}
+
+fn Region.of(box: Rect) -> Region {
+  proved require box.is_box()
+
+  run = Run { start: box.x, end: box.x + box.width }
+  Region { bands: [Band { top: box.y, bottom: box.y + box.height, row: [run] }] }
+}
+
+// Changes this region by `other`, which is moved `right` and `down`, and returns the part in
+// `area`.
+pub fn Region.combine(
+  self,
+  change: Change,
+  other: Region,
+  area: Rect,
+  right: Coordinate = 0,
+  down: Coordinate = 0,
+) -> Region {
+  proved require area.is_box()
+  claim every x: Int, y: Int {
+    result.has(x, y)
+      == (area.has(x, y) and change.keeps(@has(x, y), other.has(x - right, y - down)))
+  }
+
+  columns = Run { start: area.x, end: area.x + area.width }
+  end = area.y + area.height
+  var region = Region {}, top = area.y
+  while top < end {
+    (first, first_end) = @stretch_at(top, end)
+    (second, second_end) = other.stretch_at(top - down, end - down)
+    bottom = min(first_end, second_end + down)
+    region.add(Band { top, bottom, row: runs.combine(first, change, second, right, columns) })
+    top = bottom
+  }
+
+  region
+}
+
+// Returns the runs of row `y`, and where the rows stop having them, up to `limit`.
+fn Region.stretch_at(self, y: Int, limit: Int) -> ([Run], Int) {
+  band = @bands.get(@bands.partition_point(each => each.bottom <= y)) else return ([], limit)
+  if band.top <= y { (band.row, min(band.bottom, limit)) } else { ([], min(band.top, limit)) }
+}
+
+// Adds a band at the bottom, and joins it to the last one if they touch and have the same runs.
+fn Region.add(edit self, take band: Band) {
+  if band.row.is_empty() { return }
+  last = @bands.size - 1
+  if last >= 0 and @bands[last].bottom == band.top and @bands[last].row == band.row {
+    @bands[last].bottom = band.bottom
+  } else {
+    @bands.push(band)
+  }
+}
+
+// Returns a box for each run of each band, from top to bottom and left to right.
+pub fn Region.boxes(self) -> List<Rect> {
+  var boxes = List<Rect>()
+  for band in @bands {
+    for run in band.row {
+      boxes.push(Rect {
+        x: run.start,
+        y: band.top,
+        width: run.end - run.start,
+        height: band.bottom - band.top,
+      })
+    }
+  }
+
+  boxes
+}
