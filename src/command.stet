@@ -3,6 +3,8 @@ import ./bitmap { Bitmap, Depth, Mask, Side }
 import ./geometry { Coordinate, Length, Rect }
 import ./operation { Operation }
 import ./pattern { Paint, Pattern }
+import ./region { Term }
+import ./runs { Change }
 
 // Something wrong with a command, which is then not carried out.
 pub data Mistake { message: Text }
@@ -11,6 +13,7 @@ pub table Verb | operands: Str                         | purpose: Str {
   screen       | "WIDTH HEIGHT DEPTH"                  | "start a new framebuffer of zeros"
   fill         | "RECT VALUE|PATTERN"                  | "fill a region"
   mask         | "NAME [ROWS | WIDTH,HEIGHT PATTERN]"  | "define a mask, or dump it"
+  clip         | "[off | RECT [plus|minus RECT]...]"   | "set, remove or list the clip"
   blit         | "OPERATION SOURCE DESTINATION [MASK]" | "blit, and dump what it reached"
   show         | "[RECT]"                              | "dump a region, or the whole screen"
   help         | ""                                    | "print this"
@@ -19,11 +22,16 @@ pub table Verb | operands: Str                         | purpose: Str {
 
 pub fn Verb.usage(self) -> Text { "{@name} {@operands}".trim_end() }
 
+fn Verb.misused(self) -> Mistake { Mistake { message: "usage: {@usage()}" } }
+
 pub type Command =
   | screen(width: Side, height: Side, depth: Depth)
   | fill(area: Rect, paint: Paint)
   | define_mask(name: Text, mask: Mask)
   | show_mask(name: Text)
+  | set_clip(terms: List<Term>)
+  | remove_clip
+  | show_clip
   | blit(operation: Operation, source: Rect, destination: Rect, mask: Text?)
   | show(area: Rect)
   | help
@@ -52,13 +60,16 @@ pub fn parse(line: Str, whole: Rect?) -> Command? {
     (:mask, [name]) => :show_mask(name)
     (:mask, [name, rows]) => :define_mask(mask_name(name), drawn_mask(rows))
     (:mask, [name, size, design]) => :define_mask(mask_name(name), patterned_mask(size, design))
+    (:clip, []) => :show_clip
+    (:clip, ["off"]) => :remove_clip
+    (:clip, _) => :set_clip(clip_terms(words[1..], whole))
     (:blit, [name, from, to]) => blit(name, from, to, none, whole)
     (:blit, [name, from, to, mask]) => blit(name, from, to, mask, whole)
     (:show, []) => :show(rect("all", whole))
     (:show, [area]) => :show(rect(area, whole))
     (:help, []) => :help
     (:quit, []) => :quit
-    else => fail Mistake { message: "usage: {verb.usage()}" }
+    else => fail verb.misused()
   }
 }
 
@@ -72,6 +83,18 @@ fn blit(name: Str, from: Str, to: Str, mask: Str?, whole: Rect?) -> Command {
   }
 
   :blit(operation, source, destination, mask)
+}
+
+// Reads RECT [plus|minus RECT]...
+fn clip_terms(words: [Str], whole: Rect?) -> List<Term> {
+  if words.size % 2 == 0 { fail Verb.clip.misused() }
+  var terms: List<Term> = [Term { change: :plus, area: rect(words[0], whole) }]
+  for at in 1..words.size - 1 by 2 {
+    change = Change.from_name(words[at]) else fail Verb.clip.misused()
+    terms.push(Term { change, area: rect(words[at + 1], whole) })
+  }
+
+  terms
 }
 
 // Every byte that isn't UTF-8 is read as U+FFFD, so names that had such bytes can't be told apart.

@@ -40,6 +40,22 @@ test "masks" {
   expect complaint("mask m 3,2 plaid") == "unknown pattern `plaid`: try `help`"
 }
 
+test "clip" {
+  hole = Rect { x: -1, y: 2, width: 3, height: 0 }
+  expect parse("clip", whole) == :show_clip
+  expect parse("clip off", whole) == :remove_clip
+  expect parse("clip all minus -1,2,3,0 plus all", whole) == :set_clip([
+    Term { change: :plus, area: whole },
+    Term { change: :minus, area: hole },
+    Term { change: :plus, area: whole },
+  ])
+
+  expect complaint("clip {each("all minus", "minus all", "all all", "all and all", "off all")}")
+    == "usage: clip [off | RECT [plus|minus RECT]...]"
+  expect complaint("clip {each("plus", "all plus 1,1", "off plus all", "all minus off")}")
+    .starts_with("a rectangle is")
+}
+
 test "blit" {
   source = Rect { x: 1, y: 2, width: 3, height: 4 }
   expect parse("blit and 1,2,3,4 all", whole) == :blit(:both, source, whole, none)

@@ -170,8 +170,8 @@ test "a mistake is reported, and the next line still runs" with scenarios {
   })
 }
 
-test "a blit or a dump needs a framebuffer" with scenarios {
-  line = each("blit copy 0,0,1,1 1,1", "show 0,0,1,1", "show")
+test "a blit, a dump or a clip needs a framebuffer" with scenarios {
+  line = each("blit copy 0,0,1,1 1,1", "show 0,0,1,1", "show", "clip", "clip off", "clip 0,0,1,1")
   with_tool(() => {
     expect piped([line]) == CommandResult {
       exit_code: 1,
@@ -217,6 +217,67 @@ test "a name finds only the mask that was defined with the same bytes" (
   })
 }
 
+// Runs the lines on a screen of 6 by 4 whose pixels count up, and returns what they print.
+fn on_counted_screen(lines: [Str]) -> CommandResult {
+  result = piped(["screen 6 4 8", "fill all count", lines.join("\n")])
+  CommandResult {
+    ..result,
+    stdout: result.stdout.trim_prefix("6 by 4 pixels, 8 bits each\nfilled 0,0,6,4\n"),
+  }
+}
+
+const holed = "clip all minus 2,1,2,2"
+const holed_boxes = "a clip of 4 boxes\n0,0,6,1\n0,1,2,2\n4,1,2,2\n0,3,6,1\n"
+
+test "a clip is listed in bands, and replaces the one before" with scenarios {
+  with_tool(() => {
+    result = on_counted_screen([
+      holed,
+      "clip",
+      "clip -5,-5,8,7 plus 3,0,9,2 plus 0,2,6,1",
+      "clip 0,0,3,3 minus 1,1,9,9 plus 2,2,1,1",
+      "clip all minus all",
+    ])
+    expect result == CommandResult {
+      stdout: holed_boxes + holed_boxes + """
+        a clip of 1 box
+        0,0,6,3
+        a clip of 4 boxes
+        0,0,3,1
+        0,1,1,1
+        0,2,1,1
+        2,2,1,1
+        a clip of 0 boxes
+
+        """,
+    }
+  })
+}
+
+test "`clip off` and `screen` remove the clip" with scenarios {
+  with_tool(() => {
+    expect on_counted_screen(["clip off", holed, "clip off", "clip"])
+      == CommandResult { stdout: "no clip\n{holed_boxes}no clip\nno clip\n" }
+    expect on_counted_screen([holed, "screen 6 4 8", "clip"])
+      == CommandResult { stdout: "{holed_boxes}6 by 4 pixels, 8 bits each\nno clip\n" }
+  })
+}
+
+test "a mistake leaves the clip as it was" with scenarios {
+  mistake = each(
+    "clip all minus",
+    "clip minus all",
+    "clip all 0,0,1,1",
+    "clip all plus 1,1",
+    "screen 0 4 8",
+  )
+  with_tool(() => {
+    result = on_counted_screen([holed, mistake, "clip"])
+    expect result.stdout == holed_boxes + holed_boxes
+    expect result.exit_code == 1 and result.stderr.starts_with("line 4: ")
+  })
+}
+
 fn any_rect() -> Text {
   places = ["0", "1", "-1", "6", "7", "1000000000", "-1000000000", "1000000001", ""]
   sides = ["0", "1", "3", "7", "8", "1000000000", "-1"]
@@ -231,6 +292,8 @@ fn any_line() -> Text {
     "fill {any_rect()} {design}",
     "mask m {Sim.below(9)},{Sim.below(9)} {design}",
     "blit xor {any_rect()} {any_rect()} {sim.one_of(["", "m"])}",
+    "clip {any_rect()} {sim.one_of(["plus", "minus", ""])} {any_rect()}",
+    "clip {sim.one_of(["", "off"])}",
     "show {any_rect()}",
     "y",
   ])

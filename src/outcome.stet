@@ -6,6 +6,7 @@ spec fn is_outcome(parsed: Command?, before: Workbench, has_yes: Bool, after: Wo
   given = parsed else return identical(after, before)  // It's a blank line or a comment.
   is_next_screen(given, before, has_yes, after.screen)
     and are_next_masks(given, before, after.masks)
+    and is_next_clip(given, before, after.clip)
     and after.has_quit == (before.has_quit or given is :quit)
 }
 
@@ -26,6 +27,7 @@ spec fn is_next_screen(given: Command, before: Workbench, has_yes: Bool, after: 
       if request.covers(snapshot) and not has_yes { return screen == snapshot }
       blit.is_result(request, snapshot, screen)
     }
+    :set_clip(_) | :remove_clip | :show_clip => after == before.screen
     :define_mask(_, _) | :show_mask(_) | :show(_) | :help | :quit => after == before.screen
   }
 }
@@ -34,6 +36,15 @@ spec fn are_next_masks(given: Command, before: Workbench, after: Map<Text, Mask>
   :define_mask(name, mask) = given else return identical(after, before.masks)
   after.get(name) == mask
     and every other: Text { other == name or after.get(other) == before.masks.get(other) }
+}
+
+spec fn is_next_clip(given: Command, before: Workbench, after: Region?) -> Bool {
+  if given is :screen(_, _, _) | :remove_clip { return after is none }
+  :set_clip(terms) = given else return after == before.clip
+  (some(screen), some(clip)) = (before.screen, after) else return false
+  every x: Int, y: Int {
+    clip.has(x, y) == (screen.has(x, y) and region.is_left_in(terms, x, y))
+  }
 }
 
 // It's none for any other command, and for a blit whose mask doesn't exist.
@@ -48,6 +59,7 @@ spec fn is_possible(given: Command, bench: Workbench) -> Bool {
   match given {
     :fill(_, :solid(value)) => bench.screen is some(screen) and value < 1 << screen.depth
     :fill(_, :pattern(_)) | :show(_) => bench.screen is not none
+    :set_clip(_) | :remove_clip | :show_clip => bench.screen is not none
     :blit(_, _, _, _) => bench.screen is not none and requested_blit(given, bench.masks) is not none
     :show_mask(name) => bench.masks.has(name)
     :screen(_, _, _) | :define_mask(_, _) | :help | :quit => true

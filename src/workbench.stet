@@ -10,6 +10,7 @@ import ./help
 import ./operation { Operation }
 import ./pattern { Paint }
 import ./plan { Blit, Plan }
+import ./region { Region, Term }
 import ./user { User }
 
 part outcome
@@ -20,6 +21,7 @@ const bytes_between_checks = 1024
 pub type Workbench {
   screen: Bitmap? = none,
   masks: Map<Text, Mask> = Map(),
+  clip: Region? = none,
   pub readonly has_quit: Bool = false,
 }
 
@@ -28,7 +30,7 @@ pub fn Workbench.new() -> Workbench { Workbench {} }
 pub fn Workbench.mask_names(self) -> List<Text> { @masks.keys() }
 
 pub fn Workbench.run(edit self, line: Str, edit user: User) {
-  // The line's command does just what it should to the screen and the masks.
+  // The line's command does just what it should to the screen, the masks and the clip.
   claim if succeeds {
     parsed = command.parse(line, (old @screen)?.bounds())
     is_outcome(parsed, old self, has_yes: last User.confirm returned true, after: self)
@@ -65,6 +67,7 @@ pub fn Workbench.run(edit self, line: Str, edit user: User) {
   match take parsed {
     :screen(width, height, depth) => {
       @screen = Bitmap(width, height, depth)
+      @clip = none
       Console.print("{width} by {height} pixels, {depth.with_noun("bit", "bits")} each")
     }
     :fill(area, paint) => @fill(area, paint)
@@ -76,6 +79,9 @@ pub fn Workbench.run(edit self, line: Str, edit user: User) {
       mask = find_mask(@masks, name)
       print_dump(mask, mask.bounds(), edit user)
     }
+    :set_clip(terms) => @set_clip(terms, edit user)
+    :remove_clip => @remove_clip(edit user)
+    :show_clip => @show_clip(edit user)
     :blit(operation, source, destination, mask) =>
       @blit(operation, source, destination, mask, edit user)
     :show(area) => @show(area, edit user)
@@ -94,6 +100,29 @@ fn Workbench.fill(edit self, area: Rect, paint: Paint) {
   part = area.clipped(screen.width, screen.height) else return report_nothing_left()
   pattern.fill(edit screen, area, paint)
   Console.print("filled {part.text()}")
+}
+
+fn Workbench.set_clip(edit self, terms: [Term], edit user: User) {
+  screen = @screen else fail command.no_screen()
+  @clip = Region(terms, screen.width, screen.height)
+  print_clip(@clip, edit user)
+}
+
+fn Workbench.remove_clip(edit self, edit user: User) {
+  if @screen is none { fail command.no_screen() }
+  @clip = none
+  print_clip(@clip, edit user)
+}
+
+fn Workbench.show_clip(self, edit user: User) {
+  if @screen is none { fail command.no_screen() }
+  print_clip(@clip, edit user)
+}
+
+fn print_clip(clip: Region?, edit user: User) {
+  boxes = clip?.boxes() else return Console.print("no clip")
+  Console.print("a clip of {boxes.size.with_noun("box", "boxes")}")
+  print_boxes(boxes, edit user, box => box.text())
 }
 
 fn Workbench.blit(
@@ -144,8 +173,19 @@ fn Workbench.show(self, area: Rect, edit user: User) {
 fn print_dump(image: Bitmap, area: Rect, edit user: User) {
   proved require dump.is_inside(area, image)
 
+  print_until_interrupted(edit user, print => dump.each_line(image, area, print))
+}
+
+fn print_boxes(boxes: [Rect], edit user: User, describe: fn(Rect) -> Text) {
+  print_until_interrupted(edit user, print => for box in boxes { print(describe(box)) })
+}
+
+fn print_until_interrupted(
+  edit user: User,
+  each_line: fn(fn(Str) fails Interrupted) fails Interrupted,
+) {
   var bytes_until_check = 0
-  dump.each_line(image, area, line => {
+  each_line(line => {
     if bytes_until_check <= 0 {
       if user.has_interrupted() { fail Interrupted {} }
       bytes_until_check = bytes_between_checks
