@@ -11,6 +11,17 @@ pub spec fn Rect.has(self, x: Int, y: Int) -> Bool {
   @x <= x < @x + @width and @y <= y < @y + @height
 }
 
+// Whether any of the boxes has this pixel.
+pub spec fn have(boxes: [Rect], x: Int, y: Int) -> Bool {
+  any box in boxes { box.has(x, y) }
+}
+
+// Whether it has a pixel, and all of them are in `area`.
+pub spec fn Rect.is_inside(self, area: Rect) -> Bool {
+  area.x <= @x < @x + @width <= area.x + area.width
+    and area.y <= @y < @y + @height <= area.y + area.height
+}
+
 // Whether it has a pixel, and could be on a screen.
 pub spec fn Rect.is_box(self) -> Bool {
   0 <= @x < @x + @width <= max_coordinate and 0 <= @y < @y + @height <= max_coordinate

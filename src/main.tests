@@ -226,6 +226,7 @@ fn on_counted_screen(lines: [Str]) -> CommandResult {
   }
 }
 
+const nothing_left = "nothing is left after clipping\n"
 const holed = "clip all minus 2,1,2,2"
 const holed_boxes = "a clip of 4 boxes\n0,0,6,1\n0,1,2,2\n4,1,2,2\n0,3,6,1\n"
 
@@ -275,6 +276,40 @@ test "a mistake leaves the clip as it was" with scenarios {
     result = on_counted_screen([holed, mistake, "clip"])
     expect result.stdout == holed_boxes + holed_boxes
     expect result.exit_code == 1 and result.stderr.starts_with("line 4: ")
+  })
+}
+
+test "a fill lists the boxes of what it reached, and not those of the clip" with scenarios {
+  with_tool(() => {
+    expect on_counted_screen([holed, "fill 0,0,2,4 0", "fill 2,1,2,2 0", "fill 6,0,1,1 0"]).stdout
+      == holed_boxes + "filled 0,0,2,4\n{nothing_left}{nothing_left}"
+  })
+}
+
+const two_boxes = "clip 1,1,1,2 plus 3,1,2,2"
+
+test "a clip doesn't move a pattern, or limit `show` and `mask`" with scenarios {
+  with_tool(() => {
+    result =
+      on_counted_screen([two_boxes, "fill 0,0,4,4 ramp", "show", "mask m 2,1 rows", "mask m"])
+    expect result == CommandResult {
+      stdout: """
+        a clip of 2 boxes
+        1,1,1,2
+        3,1,2,2
+        filled 1,1,1,2
+        filled 3,1,1,2
+           0  1  2  3  4  5
+        0  00 01 02 03 04 05
+        1  06 01 08 03 0a 0b
+        2  0c 01 0e 03 10 11
+        3  12 13 14 15 16 17
+        a mask of 2 by 1 pixels
+           0 1
+        0  # #
+
+        """,
+    }
   })
 }
 

@@ -19,7 +19,7 @@ spec fn is_next_screen(given: Command, before: Workbench, has_yes: Bool, after: 
       and screen.is_blank()
     :fill(area, paint) => {
       (some(snapshot), some(screen)) = (before.screen, after) else return false
-      pattern.is_result(area, paint, snapshot, screen)
+      pattern.is_result(area, paint, before.clip, snapshot, screen)
     }
     :blit(_, _, _, _) => {
       (some(snapshot), some(screen)) = (before.screen, after) else return false

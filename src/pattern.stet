@@ -2,6 +2,7 @@
 import ./bitmap { Bitmap }
 import ./bits
 import ./geometry { Length, Rect }
+import ./region { Region }
 
 pub table Pattern | description: Str {
   checker         | "a checkerboard"
@@ -60,14 +61,28 @@ pub spec fn expected(area: Rect, paint: Paint, before: Bitmap, x: Int, y: Int) -
   value & bits.ones(before.depth)
 }
 
-pub spec fn is_result(area: Rect, paint: Paint, before: Bitmap, image: Bitmap) -> Bool {
+// A pixel inside the clip gets what it would without the clip, and no other changes.
+pub spec fn is_result(
+  area: Rect,
+  paint: Paint,
+  clip: Region?,
+  before: Bitmap,
+  image: Bitmap,
+) -> Bool {
   image.has_shape_of(before) and every y in 0..image.height {
-    every x in 0..image.width { image.get(x, y) == expected(area, paint, before, x, y) }
+    every x in 0..image.width {
+      image.get(x, y)
+        == if region.lets_through(clip, x, y) {
+          expected(area, paint, before, x, y)
+        } else {
+          before.get(x, y)
+        }
+    }
   }
 }
 
 pub fn fill(edit image: Bitmap, area: Rect, paint: Paint) {
-  claim is_result(area, paint, old image, image)
+  claim is_result(area, paint, none, old image, image)
   claim image.has_shape_of(old image)
   claim every y in 0..image.height {
     every x in 0..image.width { area.has(x, y) or image.get(x, y) == (old image).get(x, y) }
@@ -76,11 +91,31 @@ pub fn fill(edit image: Bitmap, area: Rect, paint: Paint) {
   claim never panics
 
   part = area.clipped(image.width, image.height) else return
-  for y in part.y..part.y + part.height {
-    invariant is_filled_up_to(area, paint, old image, image, part.x, y)
+  fill_box(edit image, area, paint, part)
+}
 
-    for x in part.x..part.x + part.width {
-      invariant is_filled_up_to(area, paint, old image, image, x, y)
+// Returns the boxes of the pixels that it reached.
+pub fn fill_through(edit image: Bitmap, area: Rect, paint: Paint, clip: Region) -> List<Rect> {
+  claim is_result(area, paint, clip, old image, image)
+  claim every x: Int, y: Int {
+    geometry.have(result, x, y) == (image.has(x, y) and area.has(x, y) and clip.has(x, y))
+  }
+
+  part = area.clipped(image.width, image.height) else return []
+  boxes = clip.within(part).boxes()
+  for box in boxes { fill_box(edit image, area, paint, box) }
+  boxes
+}
+
+fn fill_box(edit image: Bitmap, area: Rect, paint: Paint, box: Rect) {
+  proved require box.is_inside(area) and box.is_inside(image.bounds())
+  claim is_filled_up_to(area, paint, box, old image, image, box.x, box.y + box.height)
+
+  for y in box.y..box.y + box.height {
+    invariant is_filled_up_to(area, paint, box, old image, image, box.x, y)
+
+    for x in box.x..box.x + box.width {
+      invariant is_filled_up_to(area, paint, box, old image, image, x, y)
 
       image.set(x, y, match paint {
         :solid(value) => value
@@ -90,10 +125,11 @@ pub fn fill(edit image: Bitmap, area: Rect, paint: Paint) {
   }
 }
 
-// Whether the fill has reached just the pixels that come before (x, y).
+// Whether the fill has reached just the box's pixels that come before (x, y).
 spec fn is_filled_up_to(
   area: Rect,
   paint: Paint,
+  box: Rect,
   before: Bitmap,
   image: Bitmap,
   x: Int,
@@ -102,7 +138,7 @@ spec fn is_filled_up_to(
   image.has_shape_of(before) and every j in 0..image.height {
     every i in 0..image.width {
       image.get(i, j)
-        == if j < y or (j == y and i < x) {
+        == if box.has(i, j) and (j < y or (j == y and i < x)) {
           expected(area, paint, before, i, j)
         } else {
           before.get(i, j)

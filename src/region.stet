@@ -25,6 +25,11 @@ pub spec fn Region.has(self, x: Int, y: Int) -> Bool {
   any band in @bands { band.top <= y < band.bottom and runs.has(band.row, x) }
 }
 
+// With no clip, every pixel may be drawn.
+pub spec fn lets_through(clip: Region?, x: Int, y: Int) -> Bool {
+  if clip is some(region) { region.has(x, y) } else { true }
+}
+
 // One of the rectangles that a clip is made from. The first is added to nothing.
 pub data Term { change: Change, area: Rect }
 
@@ -55,6 +60,13 @@ fn Region.of(box: Rect) -> Region {
 
   run = Run { start: box.x, end: box.x + box.width }
   Region { bands: [Band { top: box.y, bottom: box.y + box.height, row: [run] }] }
+}
+
+pub fn Region.within(self, area: Rect) -> Region {
+  proved require area.is_box()
+  claim every x: Int, y: Int { result.has(x, y) == (area.has(x, y) and @has(x, y)) }
+
+  @combine(:plus, Region {}, area)
 }
 
 // Changes this region by `other`, which is moved `right` and `down`, and returns the part in

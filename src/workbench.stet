@@ -70,7 +70,7 @@ pub fn Workbench.run(edit self, line: Str, edit user: User) {
       @clip = none
       Console.print("{width} by {height} pixels, {depth.with_noun("bit", "bits")} each")
     }
-    :fill(area, paint) => @fill(area, paint)
+    :fill(area, paint) => @fill(area, paint, edit user)
     :define_mask(name, mask) => {
       Console.print("a mask of {mask.width} by {mask.height} pixels")
       @masks[name] = mask
@@ -90,11 +90,17 @@ pub fn Workbench.run(edit self, line: Str, edit user: User) {
   }
 }
 
-fn Workbench.fill(edit self, area: Rect, paint: Paint) {
+fn Workbench.fill(edit self, area: Rect, paint: Paint, edit user: User) {
   edit screen = @screen else fail command.no_screen()
   largest = bits.ones(screen.depth)
   if paint is :solid(value) and value > largest {
     fail Mistake { message: "{value} doesn't fit in a pixel, which holds at most {largest}" }
+  }
+
+  if @clip is some(clip) {
+    boxes = pattern.fill_through(edit screen, area, paint, clip)
+    if boxes.is_empty() { return report_nothing_left() }
+    return print_boxes(boxes, edit user, box => "filled {box.text()}")
   }
 
   part = area.clipped(screen.width, screen.height) else return report_nothing_left()
