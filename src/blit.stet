@@ -1,7 +1,9 @@
 // Applies a blit to the framebuffer.
 import ./bitmap { Bitmap }
 import ./bits
+import ./geometry { Rect }
 import ./plan { Blit, Plan }
+import ./region { Region }
 import ./row
 
 // What the pixel at (x, y) should hold after the blit, given a snapshot from before it.
@@ -16,10 +18,39 @@ pub spec fn expected(blit: Blit, snapshot: Bitmap, x: Int, y: Int) -> u64 {
   blit.operation.apply(source, before) & bits.ones(snapshot.depth)
 }
 
-pub spec fn is_result(blit: Blit, snapshot: Bitmap, screen: Bitmap) -> Bool {
+// A pixel inside the clip gets what it would without the clip, and no other changes.
+pub spec fn is_result(blit: Blit, clip: Region?, snapshot: Bitmap, screen: Bitmap) -> Bool {
   screen.has_shape_of(snapshot) and every y in 0..screen.height {
-    every x in 0..screen.width { screen.get(x, y) == expected(blit, snapshot, x, y) }
+    every x in 0..screen.width {
+      screen.get(x, y)
+        == if region.lets_through(clip, x, y) {
+          expected(blit, snapshot, x, y)
+        } else {
+          snapshot.get(x, y)
+        }
+    }
   }
+}
+
+// Whether `screen` is `snapshot` with just the pixels of these boxes blitted.
+spec fn are_drawn(blit: Blit, boxes: [Rect], snapshot: Bitmap, screen: Bitmap) -> Bool {
+  screen.has_shape_of(snapshot) and every y in 0..screen.height {
+    every x in 0..screen.width {
+      screen.get(x, y)
+        == if geometry.have(boxes, x, y) {
+          expected(blit, snapshot, x, y)
+        } else {
+          snapshot.get(x, y)
+        }
+    }
+  }
+}
+
+// Draws the blit's boxes in turn, just as the workbench lists them.
+pub fn draw(edit screen: Bitmap, blit: Blit, clip: Region?) {
+  claim is_result(blit, clip, old screen, screen)
+
+  for box in blit.boxes(screen, clip) { by_words(edit screen, blit, box) }
 }
 
 spec fn is_row_done(plan: Plan, done: Int, y: Int) -> Bool {
@@ -29,21 +60,22 @@ spec fn is_row_done(plan: Plan, done: Int, y: Int) -> Bool {
   }
 }
 
-pub fn by_pixels(edit screen: Bitmap, blit: Blit) {
-  claim is_result(blit, old screen, screen)
+fn by_pixels(edit screen: Bitmap, blit: Blit, box: Rect) {
+  proved require blit.plan(screen) is some(whole) and box.is_inside(whole.destination())
+  claim are_drawn(blit, [box], old screen, screen)
 
   // Every access to a bitmap requires its coordinates to be inside, so this rules out any that
   // isn't. It also means that `by_words` has to match on every call.
   claim never panics
   claim terminates
 
-  plan = blit.plan(screen) else return
+  plan = blit.plan(screen)?.within(box) else return
   for done in 0..plan.rows.size {
     invariant screen.has_shape_of(old screen)
     invariant every y in 0..screen.height {
       every x in 0..screen.width {
         screen.get(x, y)
-          == if is_row_done(plan, done, y) {
+          == if box.has(x, y) and is_row_done(plan, done, y) {
             expected(blit, old screen, x, y)
           } else {
             (old screen).get(x, y)
@@ -58,11 +90,12 @@ pub fn by_pixels(edit screen: Bitmap, blit: Blit) {
 
 // This is the path that the workbench uses. `by_pixels` is the plain version that it's proved
 // against.
-pub fn by_words(edit screen: Bitmap, blit: Blit) {
+fn by_words(edit screen: Bitmap, blit: Blit, box: Rect) {
+  proved require blit.plan(screen) is some(whole) and box.is_inside(whole.destination())
   claim same as by_pixels
   claim never panics
 
-  plan = blit.plan(screen) else return
+  plan = blit.plan(screen)?.within(box) else return
   for done in 0..plan.rows.size {
     down = plan.direction().start(done, 1, plan.rows.size)
     row.by_words(edit screen, plan, down)
@@ -70,9 +103,19 @@ pub fn by_words(edit screen: Bitmap, blit: Blit) {
 }
 
 // What must never happen, worded without the rules for clipping.
-pub proof fn spares_other_pixels(blit: Blit, before: Bitmap, after: Bitmap, x: Int, y: Int) {
-  require is_result(blit, before, after), before.has(x, y), after.get(x, y) != before.get(x, y)
+pub proof fn spares_other_pixels(
+  blit: Blit,
+  clip: Region?,
+  before: Bitmap,
+  after: Bitmap,
+  x: Int,
+  y: Int,
+) {
+  require is_result(blit, clip, before, after),
+    before.has(x, y),
+    after.get(x, y) != before.get(x, y)
   claim blit.destination.has(x, y)
+  claim if clip is some(visible) { visible.has(x, y) }
   claim if blit.mask is some(mask) {
     mask.has(x - blit.destination.x, y - blit.destination.y)
       and mask.get(x - blit.destination.x, y - blit.destination.y) == 1

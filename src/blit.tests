@@ -1,7 +1,7 @@
 import random
 import ./bitmap { Depth, Mask }
-import ./geometry { Rect }
 import ./operation { Operation }
+import ./region { Term }
 
 type Grid = List<List<u64>>
 
@@ -43,13 +43,17 @@ fn model(screen: Bitmap, blit: Blit) -> Grid {
   grid
 }
 
+fn draw_by_pixels(edit screen: Bitmap, blit: Blit, clip: Region? = none) {
+  for box in blit.boxes(screen, clip) { by_pixels(edit screen, blit, box) }
+}
+
 fn check(screen: Bitmap, blit: Blit) {
   var after = copy screen
-  by_pixels(edit after, blit)
+  draw_by_pixels(edit after, blit)
   expect grid_of(after) == model(screen, blit)
 
   var fast = copy screen
-  by_words(edit fast, blit)
+  draw(edit fast, blit, none)
   expect fast == after
 }
 
@@ -58,9 +62,9 @@ test "an overlapping copy doesn't smear" {
   for x in 0..5 { screen.set(x, 0, u64(x + 1)) }
   left = Rect { x: 0, y: 0, width: 4, height: 1 }
   right = Rect { ..left, x: 1 }
-  by_pixels(edit screen, Blit { operation: :copy_source, source: left, destination: right })
+  draw_by_pixels(edit screen, Blit { operation: :copy_source, source: left, destination: right })
   expect grid_of(screen) == [[1, 1, 2, 3, 4]]
-  by_pixels(edit screen, Blit { operation: :copy_source, source: right, destination: left })
+  draw_by_pixels(edit screen, Blit { operation: :copy_source, source: right, destination: left })
   expect grid_of(screen) == [[1, 2, 3, 4, 4]]
 }
 
@@ -98,4 +102,26 @@ test "random blits match the snapshot model" (seed: u32, depth: Depth, operation
   blit = Blit { operation, source: any_rect(edit rng), destination: any_rect(edit rng) }
   check(screen, blit)
   check(screen, Blit { ..blit, mask })
+}
+
+test "every clip of a small screen, with a move in every direction" {
+  var rng = random.new(3)
+  (screen, right, down) = (noise(edit rng, 3, 3, 24), each(-2..=2), each(-2..=2))
+  source = screen.bounds()
+  blit = Blit { operation: :xor, source, destination: Rect { ..source, x: right, y: down } }
+  unclipped = model(screen, blit)
+  for choice in 0..512 {
+    var terms = List<Term>(), wanted = grid_of(screen)
+    for at in 0..9 {
+      if (choice >> at) & 1 == 0 { continue }
+      (x, y) = (at % 3, at / 3)
+      terms.push(Term { change: :plus, area: Rect { x, y, width: 1, height: 1 } })
+      wanted[y][x] = unclipped[y][x]
+    }
+
+    var slow = copy screen, fast = copy screen
+    draw_by_pixels(edit slow, blit, Region(terms, 3, 3))
+    draw(edit fast, blit, Region(terms, 3, 3))
+    expect grid_of(slow) == wanted and fast == slow
+  }
 }

@@ -16,6 +16,20 @@ pub spec fn have(boxes: [Rect], x: Int, y: Int) -> Bool {
   any box in boxes { box.has(x, y) }
 }
 
+// Say that the boxes are drawn in turn, from pixels that are moved `right` and `down`. Then none
+// writes or reads a pixel that an earlier one wrote.
+pub spec fn are_in_safe_order(boxes: [Rect], right: Int, down: Int) -> Bool {
+  every later in 0..boxes.size {
+    every earlier in 0..later {
+      every x: Int, y: Int {
+        if boxes[earlier].has(x, y) {
+          not boxes[later].has(x, y) and not boxes[later].has(x + right, y + down)
+        }
+      }
+    }
+  }
+}
+
 // Whether it has a pixel, and all of them are in `area`.
 pub spec fn Rect.is_inside(self, area: Rect) -> Bool {
   area.x <= @x < @x + @width <= area.x + area.width
@@ -31,6 +45,12 @@ pub spec fn Rect.is_box(self) -> Bool {
 // `source` and `destination` on the screen, and at `offset` from the corner of the unclipped
 // rectangles.
 pub data Span { source: Length, destination: Length, offset: Length, size: Length }
+
+// Returns the part of the span that writes the `size` pixels from `destination` on.
+pub fn Span.part(self, destination: Length, size: Length) -> Span {
+  skipped = destination - @destination
+  Span { source: @source + skipped, destination, offset: @offset + skipped, size }
+}
 
 // Clips a move of `size` pixels from `source` to `destination`, on an axis of `limit` pixels. Both
 // ends lose the same pixels, so clipping never shifts the picture. Returns none if nothing is left.
@@ -66,6 +86,27 @@ pub fn Rect.clipped(self, width: Length, height: Length) -> Rect? {
   columns = try clip(@x, @x, @width, width)
   rows = try clip(@y, @y, @height, height)
   Rect { x: columns.source, y: rows.source, width: columns.size, height: rows.size }
+}
+
+// Returns the smallest rectangle that holds all the boxes, or none if there aren't any.
+pub fn around(boxes: [Rect]) -> Rect? {
+  proved require every box in boxes { box.is_box() }
+  claim (result is none) == boxes.is_empty()
+  claim if result is some(whole) {
+    every area: Rect {
+      whole.is_inside(area) == every box in boxes { box.is_inside(area) }
+    }
+  }
+
+  var whole = try boxes.first()
+  for box in boxes[1..] {
+    (x, y) = (min(whole.x, box.x), min(whole.y, box.y))
+    width = max(whole.x + whole.width, box.x + box.width) - x
+    height = max(whole.y + whole.height, box.y + box.height) - y
+    whole = Rect { x, y, width, height }
+  }
+
+  whole
 }
 
 // The form that commands take, which is X,Y,WIDTH,HEIGHT.

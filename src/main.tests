@@ -313,6 +313,64 @@ test "a clip doesn't move a pattern, or limit `show` and `mask`" with scenarios 
   })
 }
 
+test "a blit that the clip keeps from some pixel doesn't ask" with scenarios {
+  with_tool(() => {
+    result = on_counted_screen([two_boxes, "fill 0,0,4,4 ramp", "blit invert all all"])
+    expect result.exit_code == 0
+    expect result.stdout.ends_with("""
+      filled 3,1,1,2
+      invert 0,0,6,4 to 0,0,6,4: top to bottom, left to right
+      box 1,1,1,2 to 1,1,1,2
+      box 3,1,2,2 to 3,1,2,2
+         1  2  3  4
+      1  fe 08 fc f5
+      2  fe 0e fc ef
+
+      """)
+  })
+}
+
+test "a blit asks just when it reaches every pixel through the clip" with scenarios {
+  with_tool(() => {
+    result = on_counted_screen([
+      "clip 0,0,3,4 plus 3,0,3,4",
+      "blit set all all",
+      "n",
+      "clip all minus 0,0,1,1",
+      "blit set all all",
+    ])
+    expect result == CommandResult {
+      stdout: """
+        a clip of 1 box
+        0,0,6,4
+        {question}skipped
+        a clip of 2 boxes
+        1,0,5,1
+        0,1,6,3
+        set 0,0,6,4 to 0,0,6,4: top to bottom, left to right
+        box 1,0,5,1 to 1,0,5,1
+        box 0,1,6,3 to 0,1,6,3
+           0  1  2  3  4  5
+        0  00 ff ff ff ff ff
+        1  ff ff ff ff ff ff
+        2  ff ff ff ff ff ff
+        3  ff ff ff ff ff ff
+
+        """,
+    }
+  })
+}
+
+test "an empty clip lets nothing be drawn" with scenarios {
+  with_tool(() => {
+    expect on_counted_screen(["clip all minus all", "fill all 1", "blit set all all", "show"])
+      == CommandResult {
+        stdout: "a clip of 0 boxes\n{nothing_left}{nothing_left}"
+          + on_counted_screen(["show"]).stdout,
+      }
+  })
+}
+
 fn any_rect() -> Text {
   places = ["0", "1", "-1", "6", "7", "1000000000", "-1000000000", "1000000001", ""]
   sides = ["0", "1", "3", "7", "8", "1000000000", "-1"]

@@ -24,8 +24,8 @@ spec fn is_next_screen(given: Command, before: Workbench, has_yes: Bool, after: 
     :blit(_, _, _, _) => {
       (some(snapshot), some(screen)) = (before.screen, after) else return false
       request = requested_blit(given, before.masks) else return false
-      if request.covers(snapshot) and not has_yes { return screen == snapshot }
-      blit.is_result(request, snapshot, screen)
+      if request.covers(snapshot, before.clip) and not has_yes { return screen == snapshot }
+      blit.is_result(request, before.clip, snapshot, screen)
     }
     :set_clip(_) | :remove_clip | :show_clip => after == before.screen
     :define_mask(_, _) | :show_mask(_) | :show(_) | :help | :quit => after == before.screen
@@ -69,7 +69,7 @@ spec fn is_possible(given: Command, bench: Workbench) -> Bool {
 spec fn is_whole_screen_blit(given: Command, bench: Workbench) -> Bool {
   bench.screen is some(screen)
     and requested_blit(given, bench.masks) is some(request)
-    and request.covers(screen)
+    and request.covers(screen, bench.clip)
 }
 
 spec fn has_changed_every_pixel(before: Bitmap?, after: Bitmap?) -> Bool {

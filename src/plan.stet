@@ -2,6 +2,7 @@
 import ./bitmap { Bitmap, Mask }
 import ./geometry { Length, Rect, Span }
 import ./operation { Operation }
+import ./region { Region }
 
 // A blit as the user asked for it. The top left corners of the source, the destination and the mask
 // are lined up.
@@ -18,9 +19,13 @@ pub spec fn Blit.reaches(self, screen: Bitmap, x: Int, y: Int) -> Bool {
     and (if @mask is some(mask) { mask.has(across, down) } else { true })
 }
 
-pub spec fn Blit.covers(self, screen: Bitmap) -> Bool {
+pub spec fn Blit.reaches_through(self, screen: Bitmap, clip: Region?, x: Int, y: Int) -> Bool {
+  @reaches(screen, x, y) and region.lets_through(clip, x, y)
+}
+
+pub spec fn Blit.covers(self, screen: Bitmap, clip: Region?) -> Bool {
   every y in 0..screen.height {
-    every x in 0..screen.width { @reaches(screen, x, y) }
+    every x in 0..screen.width { @reaches_through(screen, clip, x, y) }
   }
 }
 
@@ -75,14 +80,40 @@ pub fn Blit.plan(self, screen: Bitmap) -> Plan? {
   }
 }
 
-pub fn Blit.needs_confirmation(self, screen: Bitmap) -> Bool {
-  claim result == @covers(screen) by {
-    prove if @covers(screen) {
+// How far the pixels move.
+pub fn Blit.right(self) -> Int { @destination.x - @source.x }
+pub fn Blit.down(self) -> Int { @destination.y - @source.y }
+
+// Returns the boxes of the pixels that it reaches through the clip, in the order to draw them.
+pub fn Blit.boxes(self, screen: Bitmap, clip: Region?) -> List<Rect> {
+  claim every box in result { box.is_box() }
+  claim every x: Int, y: Int {
+    geometry.have(result, x, y) == @reaches_through(screen, clip, x, y)
+  }
+
+  claim geometry.are_in_safe_order(result, @right(), @down())
+
+  area = @plan(screen)?.destination() else return []
+  visible = clip else return [area]
+  visible.within(area).boxes(@right(), @down())
+}
+
+pub fn Blit.needs_confirmation(self, screen: Bitmap, clip: Region?) -> Bool {
+  claim result == @covers(screen, clip) by {
+    prove if @covers(screen, clip) {
       @reaches(screen, 0, 0) and @reaches(screen, screen.width - 1, screen.height - 1)
     }
   }
 
-  @plan(screen)?.destination() == screen.bounds()
+  @plan(screen)?.destination() == screen.bounds() and (clip?.covers(screen.bounds()) else true)
+}
+
+// Returns the part of the plan that writes this box.
+pub fn Plan.within(self, box: Rect) -> Plan {
+  from self
+  proved require box.is_inside(@destination())
+
+  Plan { ..self, columns: @columns.part(box.x, box.width), rows: @rows.part(box.y, box.height) }
 }
 
 pub fn Plan.source(self) -> Rect {

@@ -116,11 +116,28 @@ fn Region.add(edit self, take band: Band) {
   }
 }
 
-// Returns a box for each run of each band, from top to bottom and left to right.
-pub fn Region.boxes(self) -> List<Rect> {
+// Whether it has every pixel of the box.
+pub fn Region.covers(self, box: Rect) -> Bool {
+  proved require box.is_box()
+  claim result == every y in box.y..box.y + box.height {
+    every x in box.x..box.x + box.width { @has(x, y) }
+  }
+
+  Region.of(box).combine(:minus, self, box).bands.is_empty()
+}
+
+// Returns a box for each run of each band. Bands go top to bottom unless `down` is positive, and
+// their boxes left to right unless `right` is, which suits pixels that are being moved that far.
+pub fn Region.boxes(self, right: Int = 0, down: Int = 0) -> List<Rect> {
+  claim every box in result { box.is_box() }
+  claim every x: Int, y: Int { geometry.have(result, x, y) == @has(x, y) }
+  claim geometry.are_in_safe_order(result, right, down)
+
   var boxes = List<Rect>()
-  for band in @bands {
-    for run in band.row {
+  for done in 0..@bands.size {
+    band = @bands[if down > 0 { @bands.size - 1 - done } else { done }]
+    for count in 0..band.row.size {
+      run = band.row[if right > 0 { band.row.size - 1 - count } else { count }]
       boxes.push(Rect {
         x: run.start,
         y: band.top,

@@ -37,8 +37,8 @@ pub fn Workbench.run(edit self, line: Str, edit user: User) {
   }
 
   // A blit over the whole screen needs a yes that was given for this very line.
-  claim before blit.by_words(screen, request) {
-    if request.covers(screen) { last User.confirm returned true }
+  claim before blit.draw(screen, request, clip) {
+    if request.covers(screen, clip) { last User.confirm returned true }
   }
 
   // Only such a blit asks, and it asks once.
@@ -143,14 +143,20 @@ fn Workbench.blit(
   mask: read Mask? = if mask_name is some(name) { find_mask(@masks, name) } else { none }
   request = Blit { operation, source, destination, mask }
   plan = request.plan(screen) else return report_nothing_left()
-  if request.needs_confirmation(screen)
+  boxes = request.boxes(screen, @clip)
+  reached = geometry.around(boxes) else return report_nothing_left()
+  if request.needs_confirmation(screen, @clip)
       and not user.confirm("This blit covers the whole screen. Apply it?") {
     return Console.print("skipped")
   }
 
-  blit.by_words(edit screen, request)
+  blit.draw(edit screen, request, @clip)
   Console.print(summary(request, plan))
-  print_dump(screen, plan.destination(), edit user)
+  if @clip is not none {
+    print_boxes(boxes, edit user, box => "box {plan.within(box).source().text()} to {box.text()}")
+  }
+
+  print_dump(screen, reached, edit user)
 }
 
 fn find_mask(masks: Map<Text, Mask>, name: Str) -> read Mask {
