@@ -313,6 +313,71 @@ test "a clip doesn't move a pattern, or limit `show` and `mask`" with scenarios 
   })
 }
 
+test "a scroll lists its boxes, and what it exposed" with scenarios {
+  with_tool(() => {
+    expect on_counted_screen([holed, "blit copy all 0,-1"]).stdout == holed_boxes + """
+      copy 0,1,6,3 to 0,0,6,3 (clipped): top to bottom, left to right
+      box 0,1,6,1 to 0,0,6,1
+      box 0,2,2,2 to 0,1,2,2
+      box 4,2,2,2 to 4,1,2,2
+      exposed 2,0,2,1
+         0  1  2  3  4  5
+      0  06 07 08 09 0a 0b
+      1  0c 0d 08 09 10 11
+      2  12 13 0e 0f 16 17
+
+      """
+  })
+}
+
+test "boxes that move down and left go left to right, unlike the summary" with scenarios {
+  with_tool(() => {
+    expect on_counted_screen(["clip all minus 2,0,1,4", "blit copy all -2,1"]).stdout == """
+      a clip of 2 boxes
+      0,0,2,4
+      3,0,3,4
+      copy 2,0,4,3 to 0,1,4,3 (clipped): bottom to top, right to left
+      box 2,0,2,3 to 0,1,2,3
+      box 5,0,1,3 to 3,1,1,3
+      exposed 0,1,1,3
+         0  1  2  3
+      1  02 03 08 05
+      2  08 09 0e 0b
+      3  0e 0f 14 11
+
+      """
+  })
+}
+
+test "a mask's bits shape no box, and exposed boxes always go forward" with scenarios {
+  with_tool(() => {
+    result = on_counted_screen([holed, "mask m 5,3 checker", "blit xor all 1,1 m"])
+    expect result.stdout == holed_boxes + """
+      a mask of 5 by 3 pixels
+      xor 0,0,5,3 to 1,1,5,3 (clipped): bottom to top, right to left
+      box 0,2,5,1 to 1,3,5,1
+      box 3,0,2,2 to 4,1,2,2
+      box 0,0,1,2 to 1,1,1,2
+      exposed 4,2,1,1
+      exposed 3,3,2,1
+         1  2  3  4  5
+      1  07 08 09 0a 0f
+      2  0d 0e 0f 19 11
+      3  1f 14 1b 16 07
+
+      """
+  })
+}
+
+test "only an operation that uses its source exposes anything" with scenarios {
+  with_tool(
+    () => for operation in model.operations {
+      expect on_counted_screen([holed, "blit {operation} all 0,-1"]).stdout.contains("exposed")
+        == (operation is not "invert" | "set" | "clear" | "noop")
+    }
+  )
+}
+
 test "a blit that the clip keeps from some pixel doesn't ask" with scenarios {
   with_tool(() => {
     result = on_counted_screen([two_boxes, "fill 0,0,4,4 ramp", "blit invert all all"])

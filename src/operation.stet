@@ -24,6 +24,13 @@ pub spec fn Operation.gives(self, source: Bool, destination: Bool) -> Bool {
   @truth[(if source { 2 } else { 0 }) + (if destination { 1 } else { 0 })] == 1
 }
 
+pub fn Operation.uses_source(self) -> Bool {
+  claim result
+    == (@gives(false, false) != @gives(true, false) or @gives(false, true) != @gives(true, true))
+
+  self is not :invert | :set | :clear | :noop
+}
+
 // Each bit of the result depends only on the same bit of the two words, so this works as well on a
 // word that's full of pixels as on one pixel.
 pub fn Operation.apply(self, source: u64, destination: u64) -> u64 {

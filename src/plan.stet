@@ -98,6 +98,21 @@ pub fn Blit.boxes(self, screen: Bitmap, clip: Region?) -> List<Rect> {
   visible.within(area).boxes(@right(), @down())
 }
 
+// Returns the boxes of the reached pixels that are drawn from outside the clip, and so need
+// repainting.
+pub fn Blit.exposed(self, screen: Bitmap, clip: Region) -> List<Rect> {
+  claim every x: Int, y: Int {
+    geometry.have(result, x, y)
+      == (@operation.uses_source()
+        and @reaches_through(screen, clip, x, y)
+        and not clip.has(x - @right(), y - @down()))
+  }
+
+  if not @operation.uses_source() { return [] }
+  area = @plan(screen)?.destination() else return []
+  clip.combine(:minus, clip, area, @right(), @down()).boxes()
+}
+
 pub fn Blit.needs_confirmation(self, screen: Bitmap, clip: Region?) -> Bool {
   claim result == @covers(screen, clip) by {
     prove if @covers(screen, clip) {

@@ -152,8 +152,9 @@ fn Workbench.blit(
 
   blit.draw(edit screen, request, @clip)
   Console.print(summary(request, plan))
-  if @clip is not none {
+  if @clip is some(clip) {
     print_boxes(boxes, edit user, box => "box {plan.within(box).source().text()} to {box.text()}")
+    print_boxes(request.exposed(screen, clip), edit user, box => "exposed {box.text()}")
   }
 
   print_dump(screen, reached, edit user)
