@@ -518,12 +518,42 @@ fn type_any_command(edit rng: random.Rng, edit bench: Model) {
   }
 }
 
+// Most of these rectangles are small, so that a clip has several bands, holes and islands.
+fn type_any_clip(edit rng: random.Rng, edit bench: Model) {
+  whole = bench.whole()
+  further = List.filled_by(rng.below(7), _ => {
+    window = Area {
+      x: rng.below(whole.width + 1) - 1,
+      y: rng.below(whole.height + 1) - 1,
+      width: 1 + rng.below(whole.width / 3 + 2),
+      height: 1 + rng.below(whole.height),
+    }
+
+    operand: Operand = if rng.below(8) == 0 { any_operand(edit rng, whole) } else { :area(window) }
+    (pick<Text>(edit rng, ["plus", "minus", "minus"]), operand)
+  })
+
+  match rng.below(8) {
+    0 => bench.remove_clip()
+    1 => bench.show_clip()
+    else => bench.set_clip(any_operand(edit rng, whole), further)
+  }
+}
+
 // Runs random commands through the real main, with a dump of the whole screen after each one.
-fn compare_with_model(seed: u32, width: Int, height: Int, depth: Int, commands: Int) {
+fn compare_with_model(
+  seed: u32,
+  width: Int,
+  height: Int,
+  depth: Int,
+  commands: Int,
+  has_clips: Bool = false,
+) {
   var rng = random.new(seed), bench = Model()
   bench.screen(width, height, depth)
   bench.fill(:all, "count")
   for _ in 0..commands {
+    if has_clips and rng.below(3) == 0 { type_any_clip(edit rng, edit bench) }
     type_any_command(edit rng, edit bench)
     bench.show(:all)
   }
@@ -552,6 +582,22 @@ test "random sessions print what the model does" (
 test "sessions on a wide screen print what the model does" with scenarios {
   depth = each(1, 4, 8, 15, 16, 24, 32)
   with_tool(() => compare_with_model(u32(depth), 301, 3, depth, commands: 30))
+}
+
+type Side = Int where 1 <= it <= 12
+
+test "random sessions with clips print what the model does" (
+  seed: u32,
+  width: Side,
+  height: Side,
+  depth: Depth,
+) with scenarios {
+  with_tool(() => compare_with_model(seed, width, height, depth, commands: 20, has_clips: true))
+}
+
+test "sessions with clips on a wide screen print what the model does" with scenarios {
+  depth = each(1, 4, 8, 15, 16, 24, 32)
+  with_tool(() => compare_with_model(u32(depth), 301, 5, depth, commands: 30, has_clips: true))
 }
 
 test "help needs no framebuffer" with scenarios {

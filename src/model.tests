@@ -1,5 +1,5 @@
-// A slow, plain workbench, written from the spec and NOTES.md. It shares no code with the real one.
-// Each method types a command, and works out what that should print.
+// A slow, plain workbench, written from the spec, the tickets and NOTES.md. It shares no code with
+// the real one. Each method types a command, and works out what that should print.
 
 type Grid = List<List<Int>>
 
@@ -25,6 +25,7 @@ pub type Model {
   pub readonly depth: Int = 1,
   pixels: Grid = [],
   masks: Map<Text, Grid> = Map(),
+  clip: Grid? = none,  // with a 1 for each pixel that's inside
 }
 
 pub fn Model.new() -> Model { Model {} }
@@ -35,6 +36,7 @@ pub fn Model.screen(edit self, width: Int, height: Int, depth: Int) {
   @input.push("screen {width} {height} {depth}")
   @pixels = List.filled(height, List.filled(width, 0))
   @depth = depth
+  @clip = none
   @output.push("{width} by {height} pixels, {depth} {if depth == 1 { "bit" } else { "bits" }} each")
 }
 
@@ -43,14 +45,51 @@ pub fn Model.fill(edit self, target: Operand, paint: Str) {
   @input.push("fill {target.text()} {paint}")
   if paint.to_int() is some(value) and value >= 1 << @depth { return @refuse() }
   area = @resolve(target)
-  points = @points().filter(((x, y)) => area.has(x, y))
-  part = around(points) else return @output.push("nothing is left after clipping")
+  points = @points().filter(((x, y)) => area.has(x, y) and @is_in_clip(x, y))
+  if points.is_empty() { return @output.push("nothing is left after clipping") }
   for (x, y) in points {
     @pixels[y][x] = (paint.to_int() else pattern_at(paint, area, x, y)).floor_mod(1 << @depth)
   }
 
-  @output.push("filled {part.text()}")
+  for box in @boxes(points) { @output.push("filled {box.text()}") }
 }
+
+// Each further rectangle comes with "plus" or "minus".
+pub fn Model.set_clip(edit self, first: Operand, further: [(Text, Operand)]) {
+  words = further.map(((change, operand)) => "{change} {operand.text()}")
+  @input.push("clip {first.text()} {words.join(" ")}")
+  var clip = @grid_of(@points().filter(((x, y)) => @resolve(first).has(x, y)))
+  for (change, operand) in further {
+    for (x, y) in @points() {
+      if @resolve(operand).has(x, y) {
+        clip[y][x] = if change == "plus" { 1 } else { 0 }
+      }
+    }
+  }
+
+  @clip = clip
+  @list_clip()
+}
+
+pub fn Model.remove_clip(edit self) {
+  @input.push("clip off")
+  @clip = none
+  @list_clip()
+}
+
+pub fn Model.show_clip(edit self) {
+  @input.push("clip")
+  @list_clip()
+}
+
+fn Model.list_clip(edit self) {
+  if @clip is none { return @output.push("no clip") }
+  boxes = @boxes(@points().filter(((x, y)) => @is_in_clip(x, y)))
+  @output.push("a clip of {boxes.size} {if boxes.size == 1 { "box" } else { "boxes" }}")
+  for box in boxes { @output.push(box.text()) }
+}
+
+fn Model.is_in_clip(self, x: Int, y: Int) -> Bool { @clip.map(grid => grid[y][x] == 1) else true }
 
 pub fn Model.draw_mask(edit self, name: Str, rows: Grid) {
   @input.push("mask {name} {rows.map(row => row.map(bit => "{bit}").join("")).join("/")}")
@@ -105,11 +144,13 @@ pub fn Model.blit(
       and @whole().has(x - right, y - down)
       and (mask.map(rows => bounds(rows).has(x - destination.x, y - destination.y)) else true)
   )
-  written = around(points) else return @output.push("nothing is left after clipping")
-  if written == @whole() and not @confirm(answer) { return }
+  reached = points.filter(((x, y)) => @is_in_clip(x, y))
+  (some(written), some(dumped)) =
+    (around(points), around(reached)) else return @output.push("nothing is left after clipping")
+  if reached == @points() and not @confirm(answer) { return }
 
   snapshot = copy @pixels
-  for (x, y) in points {
+  for (x, y) in reached {
     if mask is some(rows) and rows[y - destination.y][x - destination.x] == 0 { continue }
     @pixels[y][x] = combine(operation, snapshot[y - down][x - right], snapshot[y][x], @depth)
   }
@@ -123,7 +164,21 @@ pub fn Model.blit(
   }
 
   @output.push("{operation} {origin.text()} to {written.text()}{note}: {direction}")
-  @output.append(dump(@pixels, @depth, written))
+  if @clip is not none { @list_blit(operation, reached, right, down) }
+  @output.append(dump(@pixels, @depth, dumped))
+}
+
+fn Model.list_blit(edit self, operation: Str, reached: [(Int, Int)], right: Int, down: Int) {
+  boxes = @boxes(reached).sorted_by(
+    box => (if down > 0 { -box.y } else { box.y }, if right > 0 { -box.x } else { box.x })
+  )
+  for box in boxes {
+    @output.push("box {Area { ..box, x: box.x - right, y: box.y - down }.text()} to {box.text()}")
+  }
+
+  if operation is "invert" | "set" | "clear" | "noop" { return }
+  exposed = @boxes(reached.filter(((x, y)) => not @is_in_clip(x - right, y - down)))
+  for box in exposed { @output.push("exposed {box.text()}") }
 }
 
 fn Model.confirm(edit self, answer: Str?) -> Bool {
@@ -155,6 +210,31 @@ fn Model.points(self) -> List<(Int, Int)> {
   List.filled_by(width * @pixels.size, at => (at % width, at / width))
 }
 
+fn Model.grid_of(self, points: [(Int, Int)]) -> Grid {
+  var grid = @pixels.map(row => List.filled(row.size, 0))
+  for (x, y) in points { grid[y][x] = 1 }
+  grid
+}
+
+// Equal rows that touch are a band, and each of its longest runs is a box.
+fn Model.boxes(self, points: [(Int, Int)]) -> List<Area> {
+  var boxes = List<Area>(), y = 0
+  for band in @grid_of(points).chunks_by(row => copy row) {
+    var x = 0
+    for run in band[0].chunks_by(bit => bit) {
+      if run[0] == 1 {
+        boxes.push(Area { x, y, width: run.size, height: band.size })
+      }
+
+      x += run.size
+    }
+
+    y += band.size
+  }
+
+  boxes
+}
+
 fn Operand.text(self) -> Text {
   match self {
     :all => "all"
@@ -169,10 +249,10 @@ fn Area.has(self, x: Int, y: Int) -> Bool { 0 <= x - @x < @width and 0 <= y - @y
 
 fn bounds(grid: Grid) -> Area { Area { x: 0, y: 0, width: grid[0].size, height: grid.size } }
 
-// Returns the rectangle that these points make up, given row by row.
+// Returns the smallest rectangle that holds these points.
 fn around(points: [(Int, Int)]) -> Area? {
-  (x, y) = try points.first()
-  (last_x, last_y) = try points.last()
+  (xs, ys) = (points.map(point => point.0), points.map(point => point.1))
+  (x, y, last_x, last_y) = (try xs.min(), try ys.min(), try xs.max(), try ys.max())
   Area { x, y, width: last_x - x + 1, height: last_y - y + 1 }
 }
 
