@@ -30,15 +30,51 @@ invert 0,0,2,3 to 6,0,2,3 (clipped): bottom to top, right to left
 | `screen WIDTH HEIGHT DEPTH` | Starts a new framebuffer of zeros, up to 16,384 pixels a side and 1 to 32 bits deep |
 | `fill RECT VALUE`, `fill RECT PATTERN` | Fills a region, as in `fill 0,0,4,2 0xf` or `fill all checker` |
 | `mask NAME ROWS`, `mask NAME WIDTH,HEIGHT PATTERN` | Defines a mask, as in `mask disc 9,9 circle`. `mask NAME` dumps it |
+| `clip RECT [plus\|minus RECT]...` | Sets the clip that fills and blits draw through. `clip` lists it, and `clip off` removes it |
 | `blit OPERATION SOURCE DESTINATION [MASK]` | Blits. The mask's top left corner goes at the destination's |
 | `show [RECT]` | Dumps a region, or the whole screen |
 | `help`, `quit` | `help` also lists the operations and the patterns |
 
 A rectangle is `X,Y,WIDTH,HEIGHT` or `all`, and may reach off the screen. A destination can be just `X,Y`, to take the source's size. Dumps are in hex, or in `.` and `#` at one bit.
 
-When its input and output are both a terminal, Tab completes commands, operations, patterns and mask names. Up recalls a command to edit, and Ctrl-R searches for one. A blit that covers the whole screen asks first, and in a paste, a `y` or an `n` on the very next line answers. Ctrl-C stops a dump and the rest of a paste, and keeps the screen, the masks and the history.
+When its input and output are both a terminal, Tab completes commands, operations, patterns, mask names and the words of `clip`. Up recalls a command to edit, and Ctrl-R searches for one. A blit that covers the whole screen asks first, and in a paste, a `y` or an `n` on the very next line answers. Ctrl-C stops a dump or a list of boxes, and the rest of a paste, and keeps the screen, the masks, the clip and the history.
 
 You can also pipe in a script. A line that starts with `#` is a comment, and the line after a whole-screen blit answers its question with `y` or `n`. A mistake is reported with its line number, the script goes on, and the exit code is 1.
+
+## Drawing through a clip
+A clip is the visible part of a window that lies under others. It starts from its first rectangle, adds or removes each further one from left to right, and keeps what's on the screen. Fills and blits then draw only inside it, until `clip off` or `screen` removes it. It doesn't move a pattern or a mask, or limit what a blit reads or what `show` shows.
+
+This scrolls a window up by a row, while another covers its middle:
+
+```text
+blitter> screen 6 4 8
+6 by 4 pixels, 8 bits each
+blitter> fill all count
+filled 0,0,6,4
+blitter> clip all minus 2,1,2,2
+a clip of 4 boxes
+0,0,6,1
+0,1,2,2
+4,1,2,2
+0,3,6,1
+blitter> blit copy all 0,-1
+copy 0,1,6,3 to 0,0,6,3 (clipped): top to bottom, left to right
+box 0,1,6,1 to 0,0,6,1
+box 0,2,2,2 to 0,1,2,2
+box 4,2,2,2 to 4,1,2,2
+exposed 2,0,2,1
+   0  1  2  3  4  5
+0  06 07 08 09 0a 0b
+1  0c 0d 08 09 10 11
+2  12 13 0e 0f 16 17
+```
+
+- Every list of boxes is banded. Each row is cut into its longest runs, touching rows with the same runs form a band, and each run of a band is a box. Bands go top to bottom, and their boxes left to right.
+- The summary line is the same as without the clip, so don't take the boxes' order from it.
+- The `box` lines are in an order that a drawing layer can safely follow. Their bands go bottom to top if the destination is lower than the source. Independently, a band's boxes go right to left if the destination is to the right. A box can still overlap its own source, so copy its pixels in the summary's direction.
+- An `exposed` box was drawn from outside the clip, so it holds another window's pixels and needs repainting. `invert`, `set`, `clear` and `noop` ignore their source, and list none.
+- The dump is the smallest rectangle that holds every pixel that was reached. A fill prints `filled` for each of its boxes.
+- A blit asks first only if it still reaches every pixel of the screen through the clip.
 
 ## What's proved
 These hold for every framebuffer, depth, pair of rectangles, mask and operation. Those about a command start from what its line was parsed as, and end at the pixels that it leaves.

@@ -3,6 +3,7 @@ import extra/term_ui { Completions }
 import ./command { Verb }
 import ./operation { Operation }
 import ./pattern { Pattern }
+import ./runs { Change }
 
 // `typed` is the text before the cursor.
 pub fn complete(typed: Str, mask_names: [Text]) -> Completions {
@@ -29,6 +30,10 @@ fn choices(earlier: [Str], mask_names: [Text]) -> List<Text> {
     ["blit", _] | ["blit", _, _] | ["fill"] | ["show"] => ["all"]
     ["blit", _, _, _] | ["mask"] => copy mask_names
     ["fill", _] | ["mask", _, _] => Pattern.all.map(pattern => "{pattern.name}")
+    ["clip"] => ["all", "off"]
+    ["clip", "off", ..] => []
+    ["clip", ..] if earlier.size % 2 == 0 => Change.all.map(change => "{change.name}")
+    ["clip", ..] => ["all"]
     else => []
   }
 }

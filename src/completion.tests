@@ -15,6 +15,15 @@ test "each position has its own words" {
   expect offered("screen ") == []
 }
 
+test "a clip's words" {
+  expect offered("c") == ["clip "]
+  expect offered("clip ") == ["all", "off"]
+  expect offered("clip off ") == []
+  expect offered("clip all ") == ["plus", "minus"]
+  expect offered("clip all minus ") == ["all "]
+  expect offered("clip all minus 1,1,2,2 p") == ["plus "]
+}
+
 expect complete("show\n  blit  inv", []) == Completions { start: 13, candidates: ["invert "] }
 
 test "a completion extends what was typed" (typed: Text) {

@@ -11,10 +11,22 @@ const operands = """
   A mask's top left corner goes at the destination's.
   """
 
+const clips = """
+  Clips:
+    A fill or a blit draws only inside the clip, which is its first RECT with each
+    further one added or removed in turn. This scrolls a partly covered window:
+      clip all minus 2,1,2,2
+      blit copy all 0,-1
+    The blit lists each `box` that it draws, in an order that's safe to follow,
+    and then each box that's `exposed`: it was drawn from outside the clip, so it
+    needs repainting. `clip off` or `screen` removes the clip.
+  """
+
 pub fn text() -> Text {
   [
     section("Commands:", Verb.all.map(verb => [verb.usage(), "{verb.purpose}"])),
     operands,
+    clips,
     section(
       "Operations, on each bit of the source (S) and the destination (D):",
       Operation.all.map(operation => ["{operation.word}", "{operation.formula}"]),

@@ -5,3 +5,7 @@ test "help names everything, and fits 80 columns" {
   expect Pattern.all.all(pattern => words.has(pattern.name))
   expect text().lines().all(line => line.size <= 80)
 }
+
+test "help explains clips with a covered window's scroll" {
+  expect text().contains("clip all minus 2,1,2,2\n    blit copy all 0,-1\n")
+}
