@@ -46,42 +46,56 @@ spec fn are_drawn(blit: Blit, boxes: [Rect], snapshot: Bitmap, screen: Bitmap) -
   }
 }
 
-// Draws the blit's boxes in turn, just as the workbench lists them.
+// Through a clip, it draws the blit's boxes in turn, just as the workbench lists them.
 pub fn draw(edit screen: Bitmap, blit: Blit, clip: Region?) {
   claim is_result(blit, clip, old screen, screen)
 
-  for box in blit.boxes(screen, clip) { by_words(edit screen, blit, box) }
-}
+  plan = blit.plan(screen) else return
+  visible = clip else return by_words(edit screen, plan)
+  boxes = blit.boxes(screen, visible)
+  for done, box in boxes {
+    invariant are_drawn(blit, boxes[..done], old screen, screen)
 
-spec fn is_row_done(plan: Plan, done: Int, y: Int) -> Bool {
-  match plan.direction() {
-    :forward => y < plan.rows.destination + done
-    :backward => y >= plan.rows.destination + plan.rows.size - done
+    by_words(edit screen, plan.within(box))
   }
 }
 
-fn by_pixels(edit screen: Bitmap, blit: Blit, box: Rect) {
-  proved require blit.plan(screen) is some(whole) and box.is_inside(whole.destination())
-  claim are_drawn(blit, [box], old screen, screen)
+// Whether `screen` is `snapshot` with just the rows `start..end` of the plan blitted.
+spec fn are_rows_blitted(
+  screen: Bitmap,
+  snapshot: Bitmap,
+  plan: Plan,
+  start: Int,
+  end: Int,
+) -> Bool {
+  require plan.fits(snapshot), 0 <= start <= end <= plan.rows.size
+
+  screen.has_shape_of(snapshot) and every y in 0..screen.height {
+    every x in 0..screen.width {
+      (across, down) = (x - plan.columns.destination, y - plan.rows.destination)
+      screen.get(x, y)
+        == if 0 <= across < plan.columns.size and start <= down < end {
+          row.new_pixel(plan, snapshot, across, down)
+        } else {
+          snapshot.get(x, y)
+        }
+    }
+  }
+}
+
+fn by_pixels(edit screen: Bitmap, plan: Plan) {
+  proved require plan.fits(screen)
+  claim are_rows_blitted(screen, old screen, plan, 0, plan.rows.size)
 
   // Every access to a bitmap requires its coordinates to be inside, so this rules out any that
   // isn't. It also means that `by_words` has to match on every call.
   claim never panics
   claim terminates
 
-  plan = blit.plan(screen)?.within(box) else return
   for done in 0..plan.rows.size {
-    invariant screen.has_shape_of(old screen)
-    invariant every y in 0..screen.height {
-      every x in 0..screen.width {
-        screen.get(x, y)
-          == if box.has(x, y) and is_row_done(plan, done, y) {
-            expected(blit, old screen, x, y)
-          } else {
-            (old screen).get(x, y)
-          }
-      }
-    }
+    spec start = plan.direction().start(0, done, plan.rows.size)
+
+    invariant are_rows_blitted(screen, old screen, plan, start, start + done)
 
     down = plan.direction().start(done, 1, plan.rows.size)
     row.by_pixels(edit screen, plan, down)
@@ -90,12 +104,11 @@ fn by_pixels(edit screen: Bitmap, blit: Blit, box: Rect) {
 
 // This is the path that the workbench uses. `by_pixels` is the plain version that it's proved
 // against.
-fn by_words(edit screen: Bitmap, blit: Blit, box: Rect) {
-  proved require blit.plan(screen) is some(whole) and box.is_inside(whole.destination())
+fn by_words(edit screen: Bitmap, plan: Plan) {
+  proved require plan.fits(screen)
   claim same as by_pixels
   claim never panics
 
-  plan = blit.plan(screen)?.within(box) else return
   for done in 0..plan.rows.size {
     down = plan.direction().start(done, 1, plan.rows.size)
     row.by_words(edit screen, plan, down)

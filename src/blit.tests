@@ -44,7 +44,9 @@ fn model(screen: Bitmap, blit: Blit) -> Grid {
 }
 
 fn draw_by_pixels(edit screen: Bitmap, blit: Blit, clip: Region? = none) {
-  for box in blit.boxes(screen, clip) { by_pixels(edit screen, blit, box) }
+  plan = blit.plan(screen) else return
+  visible = clip else return by_pixels(edit screen, plan)
+  for box in blit.boxes(screen, visible) { by_pixels(edit screen, plan.within(box)) }
 }
 
 fn check(screen: Bitmap, blit: Blit) {

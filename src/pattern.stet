@@ -107,7 +107,8 @@ pub fn fill_through(edit image: Bitmap, area: Rect, paint: Paint, clip: Region) 
   boxes
 }
 
-fn fill_box(edit image: Bitmap, area: Rect, paint: Paint, box: Rect) {
+// It's inline so that the loop needn't test again that the box is on the image.
+inline fn fill_box(edit image: Bitmap, area: Rect, paint: Paint, box: Rect) {
   proved require box.is_inside(area) and box.is_inside(image.bounds())
   claim is_filled_up_to(area, paint, box, old image, image, box.x, box.y + box.height)
 

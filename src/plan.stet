@@ -85,7 +85,7 @@ pub fn Blit.right(self) -> Int { @destination.x - @source.x }
 pub fn Blit.down(self) -> Int { @destination.y - @source.y }
 
 // Returns the boxes of the pixels that it reaches through the clip, in the order to draw them.
-pub fn Blit.boxes(self, screen: Bitmap, clip: Region?) -> List<Rect> {
+pub fn Blit.boxes(self, screen: Bitmap, clip: Region) -> List<Rect> {
   claim every box in result { box.is_box() }
   claim every x: Int, y: Int {
     geometry.have(result, x, y) == @reaches_through(screen, clip, x, y)
@@ -94,8 +94,7 @@ pub fn Blit.boxes(self, screen: Bitmap, clip: Region?) -> List<Rect> {
   claim geometry.are_in_safe_order(result, @right(), @down())
 
   area = @plan(screen)?.destination() else return []
-  visible = clip else return [area]
-  visible.within(area).boxes(@right(), @down())
+  clip.within(area).boxes(@right(), @down())
 }
 
 // Returns the boxes of the reached pixels that are drawn from outside the clip, and so need

@@ -39,6 +39,14 @@ pub fn combine(
     has(result, x) == change.keeps(has(first, x), has(second, x - right))
   }
 
+  // Most of a clip's rows are nowhere near the rectangle that's being added or removed.
+  if second.is_empty()
+      and first is [leftmost, ..]
+      and columns.start <= leftmost.start
+      and first[first.size - 1].end <= columns.end {
+    return copy first
+  }
+
   var row = List<Run>(), start = columns.start
   while start < columns.end {
     (is_in_first, first_end) = stretch_at(first, start, columns.end)

@@ -143,8 +143,12 @@ fn Workbench.blit(
   mask: read Mask? = if mask_name is some(name) { find_mask(@masks, name) } else { none }
   request = Blit { operation, source, destination, mask }
   plan = request.plan(screen) else return report_nothing_left()
-  boxes = request.boxes(screen, @clip)
-  reached = geometry.around(boxes) else return report_nothing_left()
+  var boxes = List<Rect>(), reached = plan.destination()
+  if @clip is some(clip) {
+    boxes = request.boxes(screen, clip)
+    reached = geometry.around(boxes) else return report_nothing_left()
+  }
+
   if request.needs_confirmation(screen, @clip)
       and not user.confirm("This blit covers the whole screen. Apply it?") {
     return Console.print("skipped")
