@@ -255,6 +255,13 @@ test "a clip is listed in bands, and replaces the one before" with scenarios {
   })
 }
 
+test "a large count of boxes has no comma" with scenarios {
+  columns = List.filled_by(1000, x => "{2 * x},0,1,1").join(" plus ")
+  with_tool(() => {
+    expect piped(["screen 2000 1 1", "clip {columns}"]).stdout.lines()[1] == "a clip of 1000 boxes"
+  })
+}
+
 test "`clip off` and `screen` remove the clip" with scenarios {
   with_tool(() => {
     expect on_counted_screen(["clip off", holed, "clip off", "clip"])

@@ -127,7 +127,7 @@ fn Workbench.show_clip(self, edit user: User) {
 
 fn print_clip(clip: Region?, edit user: User) {
   boxes = clip?.boxes() else return Console.print("no clip")
-  Console.print("a clip of {boxes.size.with_noun("box", "boxes")}")
+  Console.print("a clip of {boxes.size} {if boxes.size == 1 { "box" } else { "boxes" }}")
   print_boxes(boxes, edit user, box => box.text())
 }
 
