@@ -44,6 +44,37 @@ press(terminal, "show 8190,8191,2,1\r", "03fffffe 03ffffff", PROMPT)
 press(terminal, "\x04")
 assert exit_code(pid) == 0
 
+# Ctrl-C in a clipped scroll's dump keeps the scroll and the clip.
+pid, terminal = start()
+press(terminal, "screen 1920 1080 32\r", "bits each", PROMPT)
+press(terminal, "fill all count\r", "filled", PROMPT)
+press(terminal, "cl\tall m\t100,100,400,300\r", "4 boxes", PROMPT)
+press(terminal, "blit copy all 0,-16\r", "exposed", "00007800")
+press(terminal, CTRL_C, "\ninterrupted\r\n", PROMPT)
+press(terminal, "show 99,100,2,1\r", "100  00036663 0002ee64\r\n", PROMPT)
+boxes = "0,0,1920,100\r\n0,100,100,300\r\n500,100,1420,300\r\n0,400,1920,680\r\n"
+press(terminal, "clip\r", "a clip of 4 boxes\r\n" + boxes, PROMPT)
+
+# It stops each list of boxes, and what would follow it, but the command's change is whole. These
+# 200 stripes make 40,000 boxes, and the last ends at (1794, 1077).
+stripes = "clip " + " plus ".join(f"{9 * i},{2 * i},4,680" for i in range(200))
+for command, listed, pixels in [
+    (stripes, "a clip of 40000 boxes\r\n0,0,4,2", "001f9482 001f9483"),
+    ("clip", "a clip of 40000 boxes\r\n0,0,4,2", "001f9482 001f9483"),
+    ("fill all 5", "filled 0,0,4,2", "00000005 001f9483"),
+    ("blit invert all all", "box 0,0,4,2 to", "fffffffa 001f9483"),
+]:
+    press(terminal, paste(command, "clip off"), listed)
+    seen = press(terminal, CTRL_C, "\ninterrupted\r\n", PROMPT)
+    assert len(seen) < 150_000, len(seen)  # The shortest of these lists is 550 KB.
+    press(terminal, "show 1794,1077,2,1\r", f"1077  {pixels}\r\n", PROMPT)
+
+press(terminal, "blit copy all 4,0\r", "\nexposed ")
+seen = press(terminal, CTRL_C, "\ninterrupted\r\n", PROMPT)
+assert len(seen) < 150_000, len(seen)
+press(terminal, "quit\r")
+assert exit_code(pid) == 0
+
 # A hang-up or a request to terminate still ends the program, even if nobody reads the dump.
 for ending in [signal.SIGHUP, signal.SIGTERM]:
     for keys, shown in [("", ""), ("show\r", "00000000")]:

@@ -18,8 +18,16 @@ COMMANDS = [
     "show",
 ]
 
+# Through a clip, `blit invert all all` may not ask, so it's left out of these.
+CLIPPED_COMMANDS = [command for command in COMMANDS if "\ny" not in command] + [
+    "clip all minus 100,50,200,100 plus 150,0,9,300",
+    "clip " + " plus ".join(f"{8 * i},{2 * i},4,130" for i in range(60)),
+    "clip all" + "".join(f" minus {8 * i},{3 * i},5,130" for i in range(40)),
+    "clip off",
+]
+
 # Dumps all that the workbench holds, between two markers.
-DUMP_ALL = ["show 0,0,0,0", "show", "mask m", "show 0,0,0,0"]
+DUMP_ALL = ["show 0,0,0,0", "show", "mask m", "clip", "show 0,0,0,0"]
 MARKER = "nothing is left after clipping"
 
 
@@ -33,8 +41,8 @@ def state_after(lines):
     return between_markers(run.stdout)
 
 
-def interrupt_a_paste(terminal, rng):
-    lines = rng.choices(COMMANDS, k=rng.randint(1, 4))
+def interrupt_a_paste(terminal, rng, commands):
+    lines = rng.choices(commands, k=rng.randint(1, 4))
 
     # The terminal can't hold the last dump, so the fill is still to come at the first Ctrl-C.
     keys = paste(*FRESH, *lines, "show", "fill all 7")
@@ -63,6 +71,8 @@ for seed, parent in enumerate([[], ["timeout", "--foreground", "300"]]):
     rng = random.Random(seed)
     pid, terminal = start(*parent)
     for _ in range(25):
-        interrupt_a_paste(terminal, rng)
+        interrupt_a_paste(terminal, rng, COMMANDS)
+    for _ in range(15):
+        interrupt_a_paste(terminal, rng, CLIPPED_COMMANDS)
     press(terminal, "quit\r")
     assert exit_code(pid) == 0

@@ -22,3 +22,22 @@ tail -n 4 out | diff expected -
 printf 'screen 16384 16384 1\nfill all border\nblit copy all 1,1\nshow 0,16382,3,2\n' |
   "$PROGRAM" | tail -n 2 > out
 printf '16382  # # .\n16383  # # .\n' | diff - out
+
+# Scrolls the far corner of the largest screen under another window.
+"$PROGRAM" > out <<'END'
+screen 16384 16384 32
+clip all minus 16382,16382,1,1
+fill all count
+blit copy 16381,16382,3,2 16381,16381
+END
+
+cat > expected <<'END'
+box 16381,16382,3,1 to 16381,16381,3,1
+box 16381,16383,1,1 to 16381,16382,1,1
+box 16383,16383,1,1 to 16383,16382,1,1
+exposed 16382,16381,1,1
+       16381    16382    16383
+16381  0fffbffd 00000000 0fffbfff
+16382  0ffffffd 00000000 0fffffff
+END
+tail -n 7 out | diff expected -

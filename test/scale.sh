@@ -29,3 +29,20 @@ n
 show 5,5,2,2' | head -n 220000
 } | run "each kind of line"
 test "$(grep -c '^skipped$' out)" -eq 20000
+
+# A clip of a few rectangles costs the same on the largest screen as on any other.
+{
+  echo 'screen 16384 16384 32'
+  yes 'clip all minus 100,100,9000,9000 plus 200,200,50,50' | head -n 200000
+} | run "setting clips"
+test "$(grep -c '^a clip of 9 boxes$' out)" -eq 200000
+
+# A small fill or blit doesn't pay for the rest of a clip of 40,000 boxes.
+{
+  echo 'screen 1920 1080 32'
+  seq 0 199 | awk '{ printf "%s %d,%d,4,680", NR == 1 ? "clip" : " plus", 9 * $1, 2 * $1 }'
+  yes '
+fill 900,500,2,2 count
+blit xor 899,500,2,2 900,501' | head -n 600000
+} | run "drawing through a large clip"
+test "$(grep -c '^exposed 900,501,1,2$' out)" -eq 200000

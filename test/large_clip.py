@@ -1,0 +1,26 @@
+#!/usr/bin/env python3
+"""Checks that a clip of 200 rectangles adds less than a second to a command at 1920 by 1080."""
+import os, resource, subprocess
+
+# Tall stripes that each start and end on rows of their own make the most boxes.
+CLIPS = [
+    "clip " + " plus ".join(f"{9 * i},{2 * i},4,680" for i in range(200)),
+    "clip all" + "".join(f" minus {9 * i + 1},{2 * (77 * i % 199) + 1},4,680" for i in range(199)),
+]
+
+
+def seconds(*lines):
+    """Counts processor time, which a busy machine doesn't add much to."""
+    script = "\n".join(["screen 1920 1080 32", "mask m 1920,1080 checker", *lines]).encode()
+    before = resource.getrusage(resource.RUSAGE_CHILDREN)
+    subprocess.run([os.environ["PROGRAM"]], input=script, stdout=subprocess.DEVNULL, check=True)
+    after = resource.getrusage(resource.RUSAGE_CHILDREN)
+    return after.ru_utime + after.ru_stime - before.ru_utime - before.ru_stime
+
+
+for clip in CLIPS:
+    setting = seconds(clip) - seconds()
+    assert setting < 1, setting
+    for command in ["clip", "fill all count", "blit copy all 0,-1", "blit xor all 5,1 m"]:
+        added = seconds(clip, command) - setting - seconds(command)
+        assert added < 1, (command, added)
