@@ -45,9 +45,12 @@ pub spec fn Rect.is_box(self) -> Bool {
 // `source` and `destination` on the screen, and at `offset` from the corner of the unclipped
 // rectangles.
 pub data Span { source: Length, destination: Length, offset: Length, size: Length }
+  where max(source, offset) + size <= max_coordinate
 
 // Returns the part of the span that writes the `size` pixels from `destination` on.
 pub fn Span.part(self, destination: Length, size: Length) -> Span {
+  proved require @destination <= destination and destination + size <= @destination + @size
+
   skipped = destination - @destination
   Span { source: @source + skipped, destination, offset: @offset + skipped, size }
 }
@@ -86,6 +89,17 @@ pub fn Rect.clipped(self, width: Length, height: Length) -> Rect? {
   columns = try clip(@x, @x, @width, width)
   rows = try clip(@y, @y, @height, height)
   Rect { x: columns.source, y: rows.source, width: columns.size, height: rows.size }
+}
+
+pub proof fn boxes_are_inside(boxes: [Rect], area: Rect) {
+  require every box in boxes { box.is_box() }
+  require every x: Int, y: Int {
+    if have(boxes, x, y) { area.has(x, y) }
+  }
+
+  claim every box in boxes { box.is_inside(area) } by {
+    prove have(boxes, box.x, box.y) and have(boxes, box.x + box.width - 1, box.y + box.height - 1)
+  }
 }
 
 // Returns the smallest rectangle that holds all the boxes, or none if there aren't any.

@@ -103,7 +103,23 @@ pub fn fill_through(edit image: Bitmap, area: Rect, paint: Paint, clip: Region) 
 
   part = area.clipped(image.width, image.height) else return []
   boxes = clip.within(part).boxes()
-  for box in boxes { fill_box(edit image, area, paint, box) }
+  proof geometry.boxes_are_inside(boxes, part)
+  for done, box in boxes {
+    invariant image.has_shape_of(old image)
+    invariant every y in 0..image.height {
+      every x in 0..image.width {
+        image.get(x, y)
+          == if geometry.have(boxes[..done], x, y) {
+            expected(area, paint, old image, x, y)
+          } else {
+            (old image).get(x, y)
+          }
+      }
+    }
+
+    fill_box(edit image, area, paint, box)
+  }
+
   boxes
 }
 

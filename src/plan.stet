@@ -86,7 +86,10 @@ pub fn Blit.down(self) -> Int { @destination.y - @source.y }
 
 // Returns the boxes of the pixels that it reaches through the clip, in the order to draw them.
 pub fn Blit.boxes(self, screen: Bitmap, clip: Region) -> List<Rect> {
-  claim every box in result { box.is_box() }
+  claim every box in result {
+    @plan(screen) is some(plan) and box.is_inside(plan.destination())
+  }
+
   claim every x: Int, y: Int {
     geometry.have(result, x, y) == @reaches_through(screen, clip, x, y)
   }
@@ -94,7 +97,9 @@ pub fn Blit.boxes(self, screen: Bitmap, clip: Region) -> List<Rect> {
   claim geometry.are_in_safe_order(result, @right(), @down())
 
   area = @plan(screen)?.destination() else return []
-  clip.within(area).boxes(@right(), @down())
+  boxes = clip.within(area).boxes(@right(), @down())
+  proof geometry.boxes_are_inside(boxes, area)
+  boxes
 }
 
 // Returns the boxes of the reached pixels that are drawn from outside the clip, and so need

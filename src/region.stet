@@ -5,6 +5,8 @@ import ./runs { Change, Run }
 
 type Band { top: Length, bottom: Length, row: List<Run> }
 
+spec fn Band.has(self, x: Int, y: Int) -> Bool { @top <= y < @bottom and runs.has(@row, x) }
+
 pub type Region { bands: List<Band> = [] }
   claim are_banded(@bands)
 
@@ -22,7 +24,7 @@ spec fn are_banded(bands: [Band]) -> Bool {
 }
 
 pub spec fn Region.has(self, x: Int, y: Int) -> Bool {
-  any band in @bands { band.top <= y < band.bottom and runs.has(band.row, x) }
+  any band in @bands { band.has(x, y) }
 }
 
 // With no clip, every pixel may be drawn.
@@ -47,7 +49,11 @@ pub fn Region.new(terms: [Term], width: Length, height: Length) -> Region {
 
   screen = Rect { x: 0, y: 0, width, height }
   var region = Region {}
-  for term in terms {
+  for done, term in terms {
+    invariant every x: Int, y: Int {
+      region.has(x, y) == (screen.has(x, y) and is_left_in(terms[..done], x, y))
+    }
+
     part = term.area.clipped(width, height) else continue
     region = region.combine(term.change, Region.of(part), screen)
   }
@@ -57,6 +63,7 @@ pub fn Region.new(terms: [Term], width: Length, height: Length) -> Region {
 
 fn Region.of(box: Rect) -> Region {
   proved require box.is_box()
+  claim every x: Int, y: Int { result.has(x, y) == box.has(x, y) }
 
   run = Run { start: box.x, end: box.x + box.width }
   Region { bands: [Band { top: box.y, bottom: box.y + box.height, row: [run] }] }
@@ -89,6 +96,13 @@ pub fn Region.combine(
   end = area.y + area.height
   var region = Region {}, top = area.y
   while top < end {
+    invariant area.y <= top <= end
+    invariant every band in region.bands { band.bottom <= top }
+    invariant every x: Int, y: Int {
+      region.has(x, y)
+        == (area.has(x, y) and y < top and change.keeps(@has(x, y), other.has(x - right, y - down)))
+    }
+
     (first, first_end) = @stretch_at(top, end)
     (second, second_end) = other.stretch_at(top - down, end - down)
     bottom = min(first_end, second_end + down)
@@ -101,12 +115,23 @@ pub fn Region.combine(
 
 // Returns the runs of row `y`, and where the rows stop having them, up to `limit`.
 fn Region.stretch_at(self, y: Int, limit: Int) -> ([Run], Int) {
+  proved require y < limit
+  claim y < result.1 <= limit and runs.are_longest(result.0)
+  claim every x: Int, j: Int {
+    if y <= j < result.1 { @has(x, j) == runs.has(result.0, x) }
+  }
+
   band = @bands.get(@bands.partition_point(each => each.bottom <= y)) else return ([], limit)
   if band.top <= y { (band.row, min(band.bottom, limit)) } else { ([], min(band.top, limit)) }
 }
 
 // Adds a band at the bottom, and joins it to the last one if they touch and have the same runs.
 fn Region.add(edit self, take band: Band) {
+  proved require band.top < band.bottom and runs.are_longest(band.row)
+  proved require every earlier in @bands { earlier.bottom <= band.top }
+  claim every each in @bands { each.bottom <= old band.bottom }
+  claim every x: Int, y: Int { @has(x, y) == ((old self).has(x, y) or (old band).has(x, y)) }
+
   if band.row.is_empty() { return }
   last = @bands.size - 1
   if last >= 0 and @bands[last].bottom == band.top and @bands[last].row == band.row {
@@ -123,7 +148,9 @@ pub fn Region.covers(self, box: Rect) -> Bool {
     every x in box.x..box.x + box.width { @has(x, y) }
   }
 
-  Region.of(box).combine(:minus, self, box).bands.is_empty()
+  missing = Region.of(box).combine(:minus, self, box)
+  prove if missing.bands is [band, ..] { missing.has(band.row[0].start, band.top) }
+  missing.bands.is_empty()
 }
 
 // Returns a box for each run of each band. Bands go top to bottom unless `down` is positive, and
@@ -135,17 +162,33 @@ pub fn Region.boxes(self, right: Int = 0, down: Int = 0) -> List<Rect> {
 
   var boxes = List<Rect>()
   for done in 0..@bands.size {
-    band = @bands[if down > 0 { @bands.size - 1 - done } else { done }]
-    for count in 0..band.row.size {
-      run = band.row[if right > 0 { band.row.size - 1 - count } else { count }]
-      boxes.push(Rect {
-        x: run.start,
-        y: band.top,
-        width: run.end - run.start,
-        height: band.bottom - band.top,
-      })
+    invariant every box in boxes { box.is_box() }
+    invariant every x: Int, y: Int {
+      geometry.have(boxes, x, y) == any i in 0..@bands.size {
+        (if down > 0 { i >= @bands.size - done } else { i < done }) and @bands[i].has(x, y)
+      }
     }
+
+    invariant geometry.are_in_safe_order(boxes, right, down)
+
+    boxes.append(@bands[if down > 0 { @bands.size - 1 - done } else { done }].boxes(right))
   }
 
   boxes
+}
+
+fn Band.boxes(self, right: Int) -> List<Rect> {
+  proved require @top < @bottom and runs.are_longest(@row)
+  claim every box in result { box.is_box() }
+  claim every x: Int, y: Int { geometry.have(result, x, y) == @has(x, y) }
+  claim every down: Int { geometry.are_in_safe_order(result, right, down) }
+
+  boxes = @row.map(run => Rect {
+    x: run.start,
+    y: @top,
+    width: run.end - run.start,
+    height: @bottom - @top,
+  })
+
+  if right > 0 { boxes.reversed() } else { boxes }
 }

@@ -34,9 +34,9 @@ pub fn combine(
 ) -> List<Run> {
   proved require are_longest(first) and are_longest(second)
   claim are_longest(result)
-  claim every run in result { columns.start <= run.start and run.end <= columns.end }
-  claim every x in columns.start..columns.end {
-    has(result, x) == change.keeps(has(first, x), has(second, x - right))
+  claim every x: Int {
+    has(result, x)
+      == (columns.start <= x < columns.end and change.keeps(has(first, x), has(second, x - right)))
   }
 
   // Most of a clip's rows are nowhere near the rectangle that's being added or removed.
@@ -49,6 +49,14 @@ pub fn combine(
 
   var row = List<Run>(), start = columns.start
   while start < columns.end {
+    invariant are_longest(row) and columns.start <= start
+    invariant start <= max(columns.start, columns.end)
+    invariant every run in row { run.end <= start }
+    invariant every x: Int {
+      has(row, x)
+        == (columns.start <= x < start and change.keeps(has(first, x), has(second, x - right)))
+    }
+
     (is_in_first, first_end) = stretch_at(first, start, columns.end)
     (is_in_second, second_end) = stretch_at(second, start - right, columns.end - right)
     end = min(first_end, second_end + right)
@@ -61,12 +69,22 @@ pub fn combine(
 
 // Returns whether the row has the pixel at `x`, and where that stops being so, up to `limit`.
 fn stretch_at(row: [Run], x: Int, limit: Int) -> (Bool, Int) {
+  proved require are_longest(row) and x < limit
+  claim x < result.1 <= limit
+  claim every i in x..result.1 { has(row, i) == result.0 }
+
   run = row.get(row.partition_point(each => each.end <= x)) else return (false, limit)
   if run.start <= x { (true, min(run.end, limit)) } else { (false, min(run.start, limit)) }
 }
 
 // Adds a run at the right, and joins it to the last one if they touch.
 fn add(edit row: List<Run>, run: Run) {
+  proved require are_longest(row) and run.start < run.end
+  proved require every earlier in row { earlier.end <= run.start }
+  claim are_longest(row)
+  claim every each in row { each.end <= run.end }
+  claim every x: Int { has(row, x) == (has(old row, x) or run.start <= x < run.end) }
+
   if row.size > 0 and row[row.size - 1].end == run.start {
     row[row.size - 1].end = run.end
   } else {

@@ -91,6 +91,8 @@ pub fn Workbench.run(edit self, line: Str, edit user: User) {
 }
 
 fn Workbench.fill(edit self, area: Rect, paint: Paint, edit user: User) {
+  claim fails == not is_possible(:fill(area, paint), old self)
+
   edit screen = @screen else fail command.no_screen()
   largest = bits.ones(screen.depth)
   if paint is :solid(value) and value > largest {
@@ -139,6 +141,8 @@ fn Workbench.blit(
   mask_name: Str?,
   edit user: User,
 ) {
+  claim if has_changed_every_pixel(old @screen, @screen) { succeeds and User.confirm returned true }
+
   edit screen = @screen else fail command.no_screen()
   mask: read Mask? = if mask_name is some(name) { find_mask(@masks, name) } else { none }
   request = Blit { operation, source, destination, mask }
