@@ -92,6 +92,9 @@ pub fn Workbench.run(edit self, line: Str, edit user: User) {
 
 fn Workbench.fill(edit self, area: Rect, paint: Paint, edit user: User) {
   claim fails == not is_possible(:fill(area, paint), old self)
+  claim if succeeds {
+    is_outcome(:fill(area, paint), old self, has_yes: false, after: self)
+  }
 
   edit screen = @screen else fail command.no_screen()
   largest = bits.ones(screen.depth)
@@ -138,9 +141,14 @@ fn Workbench.blit(
   operation: Operation,
   source: Rect,
   destination: Rect,
-  mask_name: Str?,
+  mask_name: Text?,
   edit user: User,
 ) {
+  claim if succeeds {
+    given = Command.blit(operation, source, destination, mask_name)
+    is_outcome(given, old self, has_yes: last User.confirm returned true, after: self)
+  }
+
   claim if has_changed_every_pixel(old @screen, @screen) { succeeds and User.confirm returned true }
 
   edit screen = @screen else fail command.no_screen()
