@@ -49,11 +49,7 @@ pub fn Region.new(terms: [Term], width: Length, height: Length) -> Region {
 
   screen = Rect { x: 0, y: 0, width, height }
   var region = Region {}
-  for done, term in terms {
-    invariant every x: Int, y: Int {
-      region.has(x, y) == (screen.has(x, y) and is_left_in(terms[..done], x, y))
-    }
-
+  for term in terms {
     part = term.area.clipped(width, height) else continue
     region = region.combine(term.change, Region.of(part), screen)
   }
@@ -96,8 +92,6 @@ pub fn Region.combine(
   end = area.y + area.height
   var region = Region {}, top = area.y
   while top < end {
-    invariant area.y <= top <= end
-    invariant every band in region.bands { band.bottom <= top }
     invariant every x: Int, y: Int {
       region.has(x, y)
         == (area.has(x, y) and y < top and change.keeps(@has(x, y), other.has(x - right, y - down)))

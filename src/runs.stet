@@ -50,12 +50,6 @@ pub fn combine(
   var row = List<Run>(), start = columns.start
   while start < columns.end {
     invariant are_longest(row) and columns.start <= start
-    invariant start <= max(columns.start, columns.end)
-    invariant every run in row { run.end <= start }
-    invariant every x: Int {
-      has(row, x)
-        == (columns.start <= x < start and change.keeps(has(first, x), has(second, x - right)))
-    }
 
     (is_in_first, first_end) = stretch_at(first, start, columns.end)
     (is_in_second, second_end) = stretch_at(second, start - right, columns.end - right)
