@@ -77,17 +77,17 @@ exposed 2,0,2,1
 - A blit asks first only if it still reaches every pixel of the screen through the clip.
 
 ## What's proved
-These hold for every framebuffer, depth, pair of rectangles, mask, operation and clip. Those about a command start from what its line was parsed as, and end at the pixels that it leaves.
-- After a `blit` command, each pixel that any clip lets through is what reading the whole source from a snapshot would give, for the rectangles and the named mask that were asked for, however they overlap. Each operation follows its truth table, bit by bit.
+These hold for every framebuffer, depth, pair of rectangles, mask, operation and clip. Those about a command start from what its line was parsed as, and end at the pixels that it leaves. With no clip set, every pixel counts as inside the clip.
+- After a `blit` command, each pixel inside the clip is what reading the whole source from a snapshot would give, for the rectangles and the named mask that were asked for, however they overlap. Each operation follows its truth table, bit by bit.
 - No pixel outside the clipped destination changes, and nor does one whose mask bit is zero.
 - No fill or blit changes a pixel outside the clip, and each pixel inside it gets exactly what it would get without the clip.
 - `clip` leaves just the pixels of the screen that its rectangles give, taken from left to right. `clip off` and `screen` remove the clip, and nothing else changes it.
 - The boxes that are worked out for a blit hold each reached pixel exactly once, and no other, and none reads a pixel that an earlier one wrote. Its exposed boxes hold just the reached pixels whose source is outside the clip, and there are none if the operation's truth table ignores the source. A fill's boxes hold just the pixels that it reached. Printing these lists is only tested.
 - The word-at-a-time path, which the workbench uses for each box, leaves exactly the same framebuffer as the pixel-at-a-time one, and always finishes.
-- A blit that reaches the whole screen through any clip asks once, and no other command asks. It's applied after a yes, and otherwise nothing changes. So no blit changes every pixel without a yes.
+- A blit that reaches the whole screen through the clip asks once, and no other command asks. It's applied after a yes, and otherwise nothing changes. So no blit changes every pixel without a yes.
 - A yes is a next line that reads `y` or `yes`, or one of those entered at the question. Each of those counts as a yes, and nothing else does. A next line that reads `n` or `no`, or is blank, is a no, and any other is no answer.
 - In the line editor, the question waits for a key just when the very next pasted line isn't `y`, `yes`, `n` or `no`, and no later line answers it. Ctrl-C at the question drops the rest of the paste, and any other reply keeps it.
-- A `fill` gives each pixel of its rectangle that any clip lets through the value or the pattern that was asked for, and changes no other. A pattern's pixels, even those of `noise`, depend only on the depth, the rectangle's size and their place in it.
+- A `fill` gives each pixel of its rectangle that's inside the clip the value or the pattern that was asked for, and changes no other. A pattern's pixels, even those of `noise`, depend only on the depth, the rectangle's size and their place in it.
 - `screen` gives a framebuffer of zeros, of the size and depth that were asked for. `show`, `mask`, `clip`, `help`, `quit`, comments and blank lines leave the screen alone.
 - Only defining a mask changes the masks, and it changes only the one that it names.
 - A command that parses is refused just when it lacks its framebuffer or its mask, its value doesn't fit a pixel, or its question gets no answer. A refused line doesn't change the screen, the masks or the clip.

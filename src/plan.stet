@@ -81,8 +81,8 @@ pub fn Blit.plan(self, screen: Bitmap) -> Plan? {
 }
 
 // How far the pixels move.
-pub fn Blit.right(self) -> Int { @destination.x - @source.x }
-pub fn Blit.down(self) -> Int { @destination.y - @source.y }
+fn Blit.right(self) -> Int { @destination.x - @source.x }
+fn Blit.down(self) -> Int { @destination.y - @source.y }
 
 // Returns the boxes of the pixels that it reaches through the clip, in the order to draw them.
 pub fn Blit.boxes(self, screen: Bitmap, clip: Region) -> List<Rect> {
@@ -94,7 +94,7 @@ pub fn Blit.boxes(self, screen: Bitmap, clip: Region) -> List<Rect> {
     geometry.have(result, x, y) == @reaches_through(screen, clip, x, y)
   }
 
-  claim geometry.are_in_safe_order(result, @right(), @down())
+  claim geometry.are_in_safe_order(result, @destination.x - @source.x, @destination.y - @source.y)
 
   area = @plan(screen)?.destination() else return []
   boxes = clip.within(area).boxes(@right(), @down())
@@ -109,7 +109,7 @@ pub fn Blit.exposed(self, screen: Bitmap, clip: Region) -> List<Rect> {
     geometry.have(result, x, y)
       == (@operation.uses_source()
         and @reaches_through(screen, clip, x, y)
-        and not clip.has(x - @right(), y - @down()))
+        and not clip.has(@source.x + x - @destination.x, @source.y + y - @destination.y))
   }
 
   if not @operation.uses_source() { return [] }
