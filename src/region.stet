@@ -72,6 +72,14 @@ pub fn Region.within(self, area: Rect) -> Region {
   @combine(:plus, Region {}, area)
 }
 
+// It only looks at the part of `other` that's around this region, so put the smaller one first.
+pub fn Region.intersection(self, other: Region) -> Region {
+  claim every x: Int, y: Int { result.has(x, y) == (@has(x, y) and other.has(x, y)) }
+
+  area = geometry.around(@boxes()) else return Region {}
+  @combine(:minus, @combine(:minus, other, area), area)
+}
+
 // Changes this region by `other`, which is moved `right` and `down`, and returns the part in
 // `area`.
 pub fn Region.combine(

@@ -25,3 +25,16 @@ test "only what's on the screen is kept" {
   expect listed([plus(-1, -1, far, far), minus(far, far, far, far)]) == "0,0,6,4"
   expect listed([plus(-far, -far, far, far), plus(6, 0, 1, 1), plus(1, 1, 0, 2)]) == ""
 }
+
+fn in_common(first: [Term], second: [Term]) -> Text {
+  Region(first, 6, 4).intersection(Region(second, 6, 4)).boxes().map(box => box.text()).join(" ")
+}
+
+test "an intersection is banded afresh" {
+  holed: List<Term> = [plus(0, 0, 6, 4), minus(2, 1, 2, 2)]
+  expect in_common(holed, holed) == listed(holed)
+  expect in_common(holed, [plus(0, 0, 2, 4)]) == "0,0,2,4"
+  expect in_common([plus(1, 0, 4, 2)], holed) == "1,0,4,1 1,1,1,1 4,1,1,1"
+  expect in_common(holed, [plus(2, 1, 2, 2)]) == ""
+  expect in_common([], holed) == "" and in_common(holed, []) == ""
+}
