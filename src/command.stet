@@ -27,6 +27,7 @@ fn Verb.misused(self) -> Mistake { Mistake { message: "usage: {@usage()}" } }
 pub type Command =
   | screen(width: Side, height: Side, depth: Depth)
   | fill(area: Rect, paint: Paint)
+  | fill_exposed(paint: Paint)
   | define_mask(name: Text, mask: Mask)
   | show_mask(name: Text)
   | set_clip(terms: List<Term>)
@@ -56,6 +57,7 @@ pub fn parse(line: Str, whole: Rect?) -> Command? {
       side(height, "the height"),
       number(depth, "the depth", 1, bitmap.max_depth),
     )
+    (:fill, ["exposed", value]) => :fill_exposed(paint(value))
     (:fill, [area, value]) => :fill(rect(area, whole), paint(value))
     (:mask, [name]) => :show_mask(name)
     (:mask, [name, rows]) => :define_mask(mask_name(name), drawn_mask(rows))

@@ -30,6 +30,15 @@ test "values and patterns" {
   expect complaint("fill all -1") == "`-1` is neither a pixel value nor a pattern: try `help`"
 }
 
+test "only a fill takes `exposed` for a rectangle" {
+  expect parse("fill exposed 0x10", whole) == :fill_exposed(:solid(16))
+  expect parse("fill exposed ramp", whole) == :fill_exposed(:pattern(:ramp))
+  expect complaint("fill exposed") == "usage: fill RECT VALUE|PATTERN"
+  for start in ["show", "clip", "clip all minus", "blit copy all"] {
+    expect complaint("{start} exposed") == "a rectangle is X,Y,WIDTH,HEIGHT or `all`, not `exposed`"
+  }
+}
+
 test "masks" {
   expect parse("mask m 101/010", none) == parse("mask m 3,2 checker", none)
   expect parse("mask m", none) == :show_mask("m")

@@ -7,6 +7,7 @@ spec fn is_outcome(parsed: Command?, before: Workbench, has_yes: Bool, after: Wo
   is_next_screen(given, before, has_yes, after.screen)
     and are_next_masks(given, before, after.masks)
     and is_next_clip(given, before, after.clip)
+    and is_next_exposed(given, before, has_yes, after.exposed)
     and after.has_quit == (before.has_quit or given is :quit)
 }
 
@@ -20,6 +21,19 @@ spec fn is_next_screen(given: Command, before: Workbench, has_yes: Bool, after: 
     :fill(area, paint) => {
       (some(snapshot), some(screen)) = (before.screen, after) else return false
       pattern.is_result(area, paint, before.clip, snapshot, screen)
+    }
+    :fill_exposed(paint) => {
+      (some(snapshot), some(screen)) = (before.screen, after) else return false
+      screen.has_shape_of(snapshot) and every y in 0..screen.height {
+        every x in 0..screen.width {
+          screen.get(x, y)
+            == if before.exposed.has(x, y) and region.lets_through(before.clip, x, y) {
+              pattern.expected(snapshot.bounds(), paint, snapshot, x, y)
+            } else {
+              snapshot.get(x, y)
+            }
+        }
+      }
     }
     :blit(_, _, _, _) => {
       (some(snapshot), some(screen)) = (before.screen, after) else return false
@@ -47,6 +61,20 @@ spec fn is_next_clip(given: Command, before: Workbench, after: Region?) -> Bool 
   }
 }
 
+spec fn is_next_exposed(given: Command, before: Workbench, has_yes: Bool, after: Region) -> Bool {
+  if given is :screen(_, _, _) {
+    return every x: Int, y: Int { not after.has(x, y) }
+  }
+
+  if given is not :blit(_, _, _, _) { return after == before.exposed }
+  (some(screen), some(request)) =
+    (before.screen, requested_blit(given, before.masks)) else return false
+  if request.covers(screen, before.clip) and not has_yes { return after == before.exposed }
+  every x: Int, y: Int {
+    after.has(x, y) == request.exposes(screen, before.clip, x, y)
+  }
+}
+
 // It's none for any other command, and for a blit whose mask doesn't exist.
 spec fn requested_blit(given: Command, masks: Map<Text, Mask>) -> Blit? {
   :blit(operation, source, destination, mask_name) = given else return none
@@ -57,8 +85,9 @@ spec fn requested_blit(given: Command, masks: Map<Text, Mask>) -> Blit? {
 // Whether the workbench has the screen and the mask that a command needs, and its value fits.
 spec fn is_possible(given: Command, bench: Workbench) -> Bool {
   match given {
-    :fill(_, :solid(value)) => bench.screen is some(screen) and value < 1 << screen.depth
-    :fill(_, :pattern(_)) | :show(_) => bench.screen is not none
+    :fill(_, :solid(value)) | :fill_exposed(:solid(value)) =>
+      bench.screen is some(screen) and value < 1 << screen.depth
+    :fill(_, :pattern(_)) | :fill_exposed(:pattern(_)) | :show(_) => bench.screen is not none
     :set_clip(_) | :remove_clip | :show_clip => bench.screen is not none
     :blit(_, _, _, _) => bench.screen is not none and requested_blit(given, bench.masks) is not none
     :show_mask(name) => bench.masks.has(name)

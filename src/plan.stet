@@ -29,6 +29,17 @@ pub spec fn Blit.covers(self, screen: Bitmap, clip: Region?) -> Bool {
   }
 }
 
+// Whether the pixel is drawn from outside the clip, and so needs repainting.
+pub spec fn Blit.exposes(self, screen: Bitmap, clip: Region?, x: Int, y: Int) -> Bool {
+  @operation.uses_source()
+    and @reaches_through(screen, clip, x, y)
+    and not region.lets_through(
+      clip,
+      @source.x + x - @destination.x,
+      @source.y + y - @destination.y,
+    )
+}
+
 pub table Direction | description: Str {
   forward           | "top to bottom, left to right"
   backward          | "bottom to top, right to left"
@@ -102,19 +113,12 @@ pub fn Blit.boxes(self, screen: Bitmap, clip: Region) -> List<Rect> {
   boxes
 }
 
-// Returns the boxes of the reached pixels that are drawn from outside the clip, and so need
-// repainting.
-pub fn Blit.exposed(self, screen: Bitmap, clip: Region) -> List<Rect> {
-  claim every x: Int, y: Int {
-    geometry.have(result, x, y)
-      == (@operation.uses_source()
-        and @reaches_through(screen, clip, x, y)
-        and not clip.has(@source.x + x - @destination.x, @source.y + y - @destination.y))
-  }
+pub fn Blit.exposed(self, screen: Bitmap, clip: Region) -> Region {
+  claim every x: Int, y: Int { result.has(x, y) == @exposes(screen, clip, x, y) }
 
-  if not @operation.uses_source() { return [] }
-  area = @plan(screen)?.destination() else return []
-  clip.combine(:minus, clip, area, @right(), @down()).boxes()
+  if not @operation.uses_source() { return Region.empty() }
+  area = @plan(screen)?.destination() else return Region.empty()
+  clip.combine(:minus, clip, area, @right(), @down())
 }
 
 pub fn Blit.needs_confirmation(self, screen: Bitmap, clip: Region?) -> Bool {

@@ -57,12 +57,21 @@ pub fn Region.new(terms: [Term], width: Length, height: Length) -> Region {
   region
 }
 
+pub fn Region.empty() -> Region { Region {} }
+
 fn Region.of(box: Rect) -> Region {
   proved require box.is_box()
   claim every x: Int, y: Int { result.has(x, y) == box.has(x, y) }
 
   run = Run { start: box.x, end: box.x + box.width }
   Region { bands: [Band { top: box.y, bottom: box.y + box.height, row: [run] }] }
+}
+
+pub fn Region.is_empty(self) -> Bool {
+  claim result == every x: Int, y: Int { not @has(x, y) }
+
+  prove if @bands is [band, ..] { @has(band.row[0].start, band.top) }
+  @bands.is_empty()
 }
 
 pub fn Region.within(self, area: Rect) -> Region {
@@ -150,9 +159,7 @@ pub fn Region.covers(self, box: Rect) -> Bool {
     every x in box.x..box.x + box.width { @has(x, y) }
   }
 
-  missing = Region.of(box).combine(:minus, self, box)
-  prove if missing.bands is [band, ..] { missing.has(band.row[0].start, band.top) }
-  missing.bands.is_empty()
+  Region.of(box).combine(:minus, self, box).is_empty()
 }
 
 // Returns a box for each run of each band. Bands go top to bottom unless `down` is positive, and

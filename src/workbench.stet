@@ -22,6 +22,7 @@ pub type Workbench {
   screen: Bitmap? = none,
   masks: Map<Text, Mask> = Map(),
   clip: Region? = none,
+  exposed: Region = Region.empty(),  // by the last blit
   pub readonly has_quit: Bool = false,
 }
 
@@ -30,7 +31,7 @@ pub fn Workbench.new() -> Workbench { Workbench {} }
 pub fn Workbench.mask_names(self) -> List<Text> { @masks.keys() }
 
 pub fn Workbench.run(edit self, line: Str, edit user: User) {
-  // The line's command does just what it should to the screen, the masks and the clip.
+  // The line's command does just what it should to all that the workbench holds.
   claim if succeeds {
     parsed = command.parse(line, (old @screen)?.bounds())
     is_outcome(parsed, old self, has_yes: last User.confirm returned true, after: self)
@@ -68,9 +69,11 @@ pub fn Workbench.run(edit self, line: Str, edit user: User) {
     :screen(width, height, depth) => {
       @screen = Bitmap(width, height, depth)
       @clip = none
+      @exposed = Region.empty()
       Console.print("{width} by {height} pixels, {depth.with_noun("bit", "bits")} each")
     }
     :fill(area, paint) => @fill(area, paint, edit user)
+    :fill_exposed(paint) => @fill_exposed(paint, edit user)
     :define_mask(name, mask) => {
       Console.print("a mask of {mask.width} by {mask.height} pixels")
       @masks[name] = mask
@@ -97,20 +100,41 @@ fn Workbench.fill(edit self, area: Rect, paint: Paint, edit user: User) {
   }
 
   edit screen = @screen else fail command.no_screen()
-  largest = bits.ones(screen.depth)
-  if paint is :solid(value) and value > largest {
-    fail Mistake { message: "{value} doesn't fit in a pixel, which holds at most {largest}" }
-  }
-
+  check_fits(paint, screen)
   if @clip is some(clip) {
-    boxes = pattern.fill_through(edit screen, area, paint, clip)
-    if boxes.is_empty() { return report_nothing_left() }
-    return print_boxes(boxes, edit user, box => "filled {box.text()}")
+    return print_filled(pattern.fill_through(edit screen, area, paint, clip), edit user)
   }
 
   part = area.clipped(screen.width, screen.height) else return report_nothing_left()
   pattern.fill(edit screen, area, paint)
   Console.print("filled {part.text()}")
+}
+
+fn Workbench.fill_exposed(edit self, paint: Paint, edit user: User) {
+  claim fails == not is_possible(:fill_exposed(paint), old self)
+  claim if succeeds {
+    is_outcome(:fill_exposed(paint), old self, has_yes: false, after: self)
+  }
+
+  edit screen = @screen else fail command.no_screen()
+  check_fits(paint, screen)
+  if @exposed.is_empty() { return Console.print("nothing is exposed") }
+
+  // The clip may have changed since the blit, and no fill draws outside it.
+  visible = if @clip is some(clip) { @exposed.intersection(clip) } else { @exposed }
+  print_filled(pattern.fill_through(edit screen, screen.bounds(), paint, visible), edit user)
+}
+
+fn check_fits(paint: Paint, screen: Bitmap) {
+  largest = bits.ones(screen.depth)
+  if paint is :solid(value) and value > largest {
+    fail Mistake { message: "{value} doesn't fit in a pixel, which holds at most {largest}" }
+  }
+}
+
+fn print_filled(boxes: [Rect], edit user: User) {
+  if boxes.is_empty() { return report_nothing_left() }
+  print_boxes(boxes, edit user, box => "filled {box.text()}")
 }
 
 fn Workbench.set_clip(edit self, terms: [Term], edit user: User) {
@@ -154,11 +178,11 @@ fn Workbench.blit(
   edit screen = @screen else fail command.no_screen()
   mask: read Mask? = if mask_name is some(name) { find_mask(@masks, name) } else { none }
   request = Blit { operation, source, destination, mask }
-  plan = request.plan(screen) else return report_nothing_left()
+  plan = request.plan(screen) else return @finish_empty_blit()
   var boxes = List<Rect>(), reached = plan.destination()
   if @clip is some(clip) {
     boxes = request.boxes(screen, clip)
-    reached = geometry.around(boxes) else return report_nothing_left()
+    reached = geometry.around(boxes) else return @finish_empty_blit()
   }
 
   if request.needs_confirmation(screen, @clip)
@@ -167,13 +191,20 @@ fn Workbench.blit(
   }
 
   blit.draw(edit screen, request, @clip)
+  @exposed = if @clip is some(clip) { request.exposed(screen, clip) } else { Region.empty() }
   Console.print(summary(request, plan))
-  if @clip is some(clip) {
+  if @clip is not none {
     print_boxes(boxes, edit user, box => "box {plan.within(box).source().text()} to {box.text()}")
-    print_boxes(request.exposed(screen, clip), edit user, box => "exposed {box.text()}")
+    print_boxes(@exposed.boxes(), edit user, box => "exposed {box.text()}")
   }
 
   print_dump(screen, reached, edit user)
+}
+
+// Unlike a blit that's refused or skipped, one that reaches nothing counts as the last blit.
+fn Workbench.finish_empty_blit(edit self) {
+  @exposed = Region.empty()
+  report_nothing_left()
 }
 
 fn find_mask(masks: Map<Text, Mask>, name: Str) -> read Mask {
