@@ -690,6 +690,12 @@ fn type_any_clip(edit rng: random.Rng, edit bench: Model) {
   }
 }
 
+fn type_any_repaint(edit rng: random.Rng, edit bench: Model) {
+  too_large = 1 << bench.depth
+  value = pick(edit rng, [rng.below(too_large), too_large - 1, too_large])
+  bench.fill_exposed(if rng.below(2) == 0 { "{value}" } else { pick(edit rng, model.patterns) })
+}
+
 // Runs random commands through the real main, with a dump of the whole screen after each one.
 fn compare_with_model(
   seed: u32,
@@ -708,6 +714,10 @@ fn compare_with_model(
     bench.show(:all)
   }
 
+  expect_output_of(bench)
+}
+
+fn expect_output_of(bench: Model) {
   result = run_command("", input: bench.input.join("\n"))
   printed = result.stdout.lines().map(line => line.words().list().join(" "))
   expect printed == bench.output
@@ -748,6 +758,30 @@ test "random sessions with clips print what the model does" (
 test "sessions with clips on a wide screen print what the model does" with scenarios {
   depth = each(1, 4, 8, 15, 16, 24, 32)
   with_tool(() => compare_with_model(u32(depth), 301, 5, depth, commands: 30, has_clips: true))
+}
+
+// Few random blits expose anything, so each round starts with a scroll that's likely to.
+test "repaints print what the model does, whatever came since the scroll" (
+  seed: u32,
+  width: Side,
+  height: Side,
+  depth: Depth,
+) with scenarios {
+  var rng = random.new(seed), bench = Model()
+  for _ in 0..5 {
+    bench.screen(width, height, depth)
+    bench.fill(:all, "count")
+    type_any_clip(edit rng, edit bench)
+    bench.blit("copy", :all, :corner(rng.below(5) - 2, rng.below(5) - 2), none, "y")
+    for _ in 0..3 {
+      if rng.below(3) == 0 { type_any_clip(edit rng, edit bench) }
+      if rng.below(2) == 0 { type_any_command(edit rng, edit bench) }
+      type_any_repaint(edit rng, edit bench)
+      bench.show(:all)
+    }
+  }
+
+  with_tool(() => expect_output_of(bench))
 }
 
 test "help needs no framebuffer" with scenarios {

@@ -25,7 +25,8 @@ pub type Model {
   pub readonly depth: Int = 1,
   pixels: Grid = [],
   masks: Map<Text, Grid> = Map(),
-  clip: Grid? = none,  // with a 1 for each pixel that's inside
+  clip: Grid? = none,        // with a 1 for each pixel that's inside
+  exposed: List<Area> = [],  // as the last blit listed them
 }
 
 pub fn Model.new() -> Model { Model {} }
@@ -37,6 +38,7 @@ pub fn Model.screen(edit self, width: Int, height: Int, depth: Int) {
   @pixels = List.filled(height, List.filled(width, 0))
   @depth = depth
   @clip = none
+  @exposed = []
   @output.push("{width} by {height} pixels, {depth} {if depth == 1 { "bit" } else { "bits" }} each")
 }
 
@@ -45,7 +47,19 @@ pub fn Model.fill(edit self, target: Operand, paint: Str) {
   @input.push("fill {target.text()} {paint}")
   if paint.to_int() is some(value) and value >= 1 << @depth { return @refuse() }
   area = @resolve(target)
-  points = @points().filter(((x, y)) => area.has(x, y) and @is_in_clip(x, y))
+  @paint(@points().filter(((x, y)) => area.has(x, y)), area, paint)
+}
+
+pub fn Model.fill_exposed(edit self, paint: Str) {
+  @input.push("fill exposed {paint}")
+  if paint.to_int() is some(value) and value >= 1 << @depth { return @refuse() }
+  if @exposed.is_empty() { return @output.push("nothing is exposed") }
+  @paint(@points().filter(((x, y)) => @exposed.any(box => box.has(x, y))), @whole(), paint)
+}
+
+// Paints those of the points that are in the clip. A pattern is lined up with `area`.
+fn Model.paint(edit self, wanted: [(Int, Int)], area: Area, paint: Str) {
+  points = wanted.filter(((x, y)) => @is_in_clip(x, y))
   if points.is_empty() { return @output.push("nothing is left after clipping") }
   for (x, y) in points {
     @pixels[y][x] = (paint.to_int() else pattern_at(paint, area, x, y)).floor_mod(1 << @depth)
@@ -145,9 +159,10 @@ pub fn Model.blit(
       and (mask.map(rows => bounds(rows).has(x - destination.x, y - destination.y)) else true)
   )
   reached = points.filter(((x, y)) => @is_in_clip(x, y))
+  if reached == @points() and not @confirm(answer) { return }
+  @exposed = []
   (some(written), some(dumped)) =
     (around(points), around(reached)) else return @output.push("nothing is left after clipping")
-  if reached == @points() and not @confirm(answer) { return }
 
   snapshot = copy @pixels
   for (x, y) in reached {
@@ -177,8 +192,8 @@ fn Model.list_blit(edit self, operation: Str, reached: [(Int, Int)], right: Int,
   }
 
   if operation is "invert" | "set" | "clear" | "noop" { return }
-  exposed = @boxes(reached.filter(((x, y)) => not @is_in_clip(x - right, y - down)))
-  for box in exposed { @output.push("exposed {box.text()}") }
+  @exposed = @boxes(reached.filter(((x, y)) => not @is_in_clip(x - right, y - down)))
+  for box in @exposed { @output.push("exposed {box.text()}") }
 }
 
 fn Model.confirm(edit self, answer: Str?) -> Bool {
