@@ -29,6 +29,7 @@ invert 0,0,2,3 to 6,0,2,3 (clipped): bottom to top, right to left
 |-|-|
 | `screen WIDTH HEIGHT DEPTH` | Starts a new framebuffer of zeros, up to 16,384 pixels a side and 1 to 32 bits deep |
 | `fill RECT VALUE`, `fill RECT PATTERN` | Fills a region, as in `fill 0,0,4,2 0xf` or `fill all checker` |
+| `fill exposed VALUE`, `fill exposed PATTERN` | Repaints the boxes that the last blit listed as `exposed` |
 | `mask NAME ROWS`, `mask NAME WIDTH,HEIGHT PATTERN` | Defines a mask, as in `mask disc 9,9 circle`. `mask NAME` dumps it |
 | `clip RECT [plus\|minus RECT]...` | Sets the clip that fills and blits draw through. `clip` lists it, and `clip off` removes it |
 | `blit OPERATION SOURCE DESTINATION [MASK]` | Blits. The mask's top left corner goes at the destination's |
@@ -37,14 +38,14 @@ invert 0,0,2,3 to 6,0,2,3 (clipped): bottom to top, right to left
 
 A rectangle is `X,Y,WIDTH,HEIGHT` or `all`, and may reach off the screen. A destination can be just `X,Y`, to take the source's size. Dumps are in hex, or in `.` and `#` at one bit.
 
-When its input and output are both a terminal, Tab completes commands, operations, patterns, mask names and the words of `clip`. Up recalls a command to edit, and Ctrl-R searches for one. A blit that covers the whole screen asks first, and in a paste, a `y` or an `n` on the very next line answers. Ctrl-C stops a dump or a list of boxes, and the rest of a paste, and keeps the screen, the masks, the clip and the history.
+When its input and output are both a terminal, Tab completes commands, operations, patterns, mask names, the words of `clip`, and `exposed` after `fill`. Up recalls a command to edit, and Ctrl-R searches for one. A blit that covers the whole screen asks first, and in a paste, a `y` or an `n` on the very next line answers. Ctrl-C stops a dump or a list of boxes, and the rest of a paste, and keeps the screen, the masks, the clip, the exposed boxes and the history.
 
 You can also pipe in a script. A line that starts with `#` is a comment, and the line after a whole-screen blit answers its question with `y` or `n`. A mistake is reported with its line number, the script goes on, and the exit code is 1.
 
 ## Drawing through a clip
 A clip is the visible part of a window that lies under others. It starts from its first rectangle, adds or removes each further one from left to right, and keeps what's on the screen. Fills and blits then draw only inside it, until `clip off` or `screen` removes it. It doesn't move a pattern or a mask, or limit what a blit reads or what `show` shows.
 
-This scrolls a window up by a row, while another covers its middle:
+This scrolls a window up by a row, while another covers its middle, and repaints what that exposed:
 
 ```text
 blitter> screen 6 4 8
@@ -67,12 +68,15 @@ exposed 2,0,2,1
 0  06 07 08 09 0a 0b
 1  0c 0d 08 09 10 11
 2  12 13 0e 0f 16 17
+blitter> fill exposed 0xff
+filled 2,0,2,1
 ```
 
 - Every list of boxes is banded. Each row is cut into its longest runs, touching rows with the same runs form a band, and each run of a band is a box. Bands go top to bottom, and their boxes left to right.
 - The summary line is the same as without the clip, so don't take the boxes' order from it.
 - The `box` lines are in an order that a drawing layer can safely follow. Their bands go bottom to top if the destination is lower than the source. Independently, a band's boxes go right to left if the destination is to the right. A box can still overlap its own source, so copy its pixels in the summary's direction.
 - An `exposed` box was drawn from outside the clip, so it holds another window's pixels and needs repainting. `invert`, `set`, `clear` and `noop` ignore their source, and list none.
+- `fill exposed` fills the last blit's `exposed` boxes with what `fill all` would put there, or says `nothing is exposed`. The boxes last until `screen` or the next blit that isn't refused or skipped, so you can try one background and then another. Like any fill, it draws only inside the clip, which matters if you've changed that since the blit.
 - The dump is the smallest rectangle that holds every pixel that was reached. A fill prints `filled` for each of its boxes.
 - A blit asks first only if it still reaches every pixel of the screen through the clip.
 

@@ -27,7 +27,8 @@ fn choices(earlier: [Str], mask_names: [Text]) -> List<Text> {
   match earlier {
     [] => Verb.all.map(verb => "{verb.name}")
     ["blit"] => Operation.all.map(operation => "{operation.word}")
-    ["blit", _] | ["blit", _, _] | ["fill"] | ["show"] => ["all"]
+    ["blit", _] | ["blit", _, _] | ["show"] => ["all"]
+    ["fill"] => ["all", "exposed"]
     ["blit", _, _, _] | ["mask"] => copy mask_names
     ["fill", _] | ["mask", _, _] => Pattern.all.map(pattern => "{pattern.name}")
     ["clip"] => ["all", "off"]

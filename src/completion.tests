@@ -24,6 +24,13 @@ test "a clip's words" {
   expect offered("clip all minus 1,1,2,2 p") == ["plus "]
 }
 
+test "`exposed` is offered only after `fill`" {
+  expect offered("fill ") == ["all", "exposed"]
+  expect offered("fill e") == ["exposed "]
+  expect offered("fill exposed ra") == ["ramp "]
+  expect offered("{each("show", "clip", "clip all plus", "blit copy", "blit copy all")} e") == []
+}
+
 expect complete("show\n  blit  inv", []) == Completions { start: 13, candidates: ["invert "] }
 
 test "a completion extends what was typed" (typed: Text) {

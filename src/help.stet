@@ -17,9 +17,11 @@ const clips = """
     further one added or removed in turn. This scrolls a partly covered window:
       clip all minus 2,1,2,2
       blit copy all 0,-1
+      fill exposed 0xff
     The blit lists each `box` that it draws, in an order that's safe to follow,
     and then each box that's `exposed`: it was drawn from outside the clip, so it
-    needs repainting. `clip off` or `screen` removes the clip.
+    needs repainting. `fill exposed VALUE|PATTERN` fills those boxes of the last
+    blit, as `fill all` would. `clip off` or `screen` removes the clip.
   """
 
 pub fn text() -> Text {

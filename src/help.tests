@@ -6,6 +6,6 @@ test "help names everything, and fits 80 columns" {
   expect text().lines().all(line => line.size <= 80)
 }
 
-test "help explains clips with a covered window's scroll" {
-  expect text().contains("clip all minus 2,1,2,2\n    blit copy all 0,-1\n")
+test "help explains clips with a covered window's scroll and its repaint" {
+  expect text().contains("clip all minus 2,1,2,2\n    blit copy all 0,-1\n    fill exposed 0xff\n")
 }
