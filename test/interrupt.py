@@ -55,6 +55,10 @@ press(terminal, "show 99,100,2,1\r", "100  00036663 0002ee64\r\n", PROMPT)
 boxes = "0,0,1920,100\r\n0,100,100,300\r\n500,100,1420,300\r\n0,400,1920,680\r\n"
 press(terminal, "clip\r", "a clip of 4 boxes\r\n" + boxes, PROMPT)
 
+# It keeps what the scroll exposed, too.
+press(terminal, "fill e\t0\r", "filled 100,84,400,16\r\n", PROMPT)
+press(terminal, "show 99,99,2,1\r", "99  00035ee3 00000000\r\n", PROMPT)
+
 # It stops each list of boxes, and what would follow it, but the command's change is whole. These
 # 200 stripes make 40,000 boxes, and the last ends at (1794, 1077).
 stripes = "clip " + " plus ".join(f"{9 * i},{2 * i},4,680" for i in range(200))
@@ -72,6 +76,12 @@ for command, listed, pixels in [
 press(terminal, "blit copy all 4,0\r", "\nexposed ")
 seen = press(terminal, CTRL_C, "\ninterrupted\r\n", PROMPT)
 assert len(seen) < 150_000, len(seen)
+
+# The boxes that weren't listed are remembered, and a repaint fills those that it doesn't list.
+press(terminal, paste("fill exposed 6", "fill all 7"), "\nfilled ")
+seen = press(terminal, CTRL_C, "\ninterrupted\r\n", PROMPT)
+assert len(seen) < 150_000, len(seen)
+press(terminal, "show 1794,1077,2,1\r", "1077  00000006 001f9483\r\n", PROMPT)
 press(terminal, "quit\r")
 assert exit_code(pid) == 0
 

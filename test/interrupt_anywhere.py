@@ -24,10 +24,12 @@ CLIPPED_COMMANDS = [command for command in COMMANDS if "\ny" not in command] + [
     "clip " + " plus ".join(f"{8 * i},{2 * i},4,130" for i in range(60)),
     "clip all" + "".join(f" minus {8 * i},{3 * i},5,130" for i in range(40)),
     "clip off",
+    "fill exposed count",
 ]
 
-# Dumps all that the workbench holds, between two markers.
-DUMP_ALL = ["show 0,0,0,0", "show", "mask m", "clip", "show 0,0,0,0"]
+# Dumps all that the workbench holds, between two markers. With the clip off, a repaint lists every
+# exposed box.
+DUMP_ALL = ["show 0,0,0,0", "show", "mask m", "clip", "clip off", "fill exposed 0", "show 0,0,0,0"]
 MARKER = "nothing is left after clipping"
 
 

@@ -24,3 +24,7 @@ for clip in CLIPS:
     for command in ["clip", "fill all count", "blit copy all 0,-1", "blit xor all 5,1 m"]:
         added = seconds(clip, command) - setting - seconds(command)
         assert added < 1, (command, added)
+
+    scroll = "blit copy all 4,0"
+    repainting = seconds(clip, scroll, "fill exposed count") - seconds(clip, scroll)
+    assert repainting < 1, repainting

@@ -23,12 +23,14 @@ printf 'screen 16384 16384 1\nfill all border\nblit copy all 1,1\nshow 0,16382,3
   "$PROGRAM" | tail -n 2 > out
 printf '16382  # # .\n16383  # # .\n' | diff - out
 
-# Scrolls the far corner of the largest screen under another window.
+# Scrolls the far corner of the largest screen under another window, and repaints it.
 "$PROGRAM" > out <<'END'
 screen 16384 16384 32
 clip all minus 16382,16382,1,1
 fill all count
 blit copy 16381,16382,3,2 16381,16381
+fill exposed count
+show 16381,16381,3,1
 END
 
 cat > expected <<'END'
@@ -39,5 +41,8 @@ exposed 16382,16381,1,1
        16381    16382    16383
 16381  0fffbffd 00000000 0fffbfff
 16382  0ffffffd 00000000 0fffffff
+filled 16382,16381,1,1
+       16381    16382    16383
+16381  0fffbffd 0fff7ffe 0fffbfff
 END
-tail -n 7 out | diff expected -
+tail -n 10 out | diff expected -

@@ -37,12 +37,14 @@ test "$(grep -c '^skipped$' out)" -eq 20000
 } | run "setting clips"
 test "$(grep -c '^a clip of 9 boxes$' out)" -eq 200000
 
-# A small fill or blit doesn't pay for the rest of a clip of 40,000 boxes.
+# A small fill, blit or repaint doesn't pay for the rest of a clip of 40,000 boxes.
 {
   echo 'screen 1920 1080 32'
   seq 0 199 | awk '{ printf "%s %d,%d,4,680", NR == 1 ? "clip" : " plus", 9 * $1, 2 * $1 }'
   yes '
 fill 900,500,2,2 count
-blit xor 899,500,2,2 900,501' | head -n 600000
+blit xor 899,500,2,2 900,501
+fill exposed 1' | head -n 800000
 } | run "drawing through a large clip"
 test "$(grep -c '^exposed 900,501,1,2$' out)" -eq 200000
+test "$(grep -c '^filled 900,501,1,2$' out)" -eq 200000
