@@ -94,8 +94,13 @@ pub fn fill(edit image: Bitmap, area: Rect, paint: Paint) {
   fill_box(edit image, area, paint, part)
 }
 
-// Returns the boxes of the pixels that it reached.
-pub fn fill_through(edit image: Bitmap, area: Rect, paint: Paint, clip: Region) -> List<Rect> {
+// Returns the boxes of the pixels that it reached. It's inline to save an instruction a pixel.
+pub inline fn fill_through(
+  edit image: Bitmap,
+  area: Rect,
+  paint: Paint,
+  clip: Region,
+) -> List<Rect> {
   claim is_result(area, paint, clip, old image, image)
   claim every x: Int, y: Int {
     geometry.have(result, x, y) == (image.has(x, y) and area.has(x, y) and clip.has(x, y))

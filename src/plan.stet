@@ -69,8 +69,8 @@ pub spec fn Plan.fits(self, screen: Bitmap) -> Bool {
     })
 }
 
-// Returns none if nothing is left after clipping.
-pub fn Blit.plan(self, screen: Bitmap) -> Plan? {
+// Returns none if nothing is left after clipping. It's inline to keep tiny blits fast.
+pub inline fn Blit.plan(self, screen: Bitmap) -> Plan? {
   from self
   claim if result is some(plan) { plan.fits(screen) }
   claim every x: Int, y: Int {
