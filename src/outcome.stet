@@ -107,3 +107,27 @@ spec fn has_changed_every_pixel(before: Bitmap?, after: Bitmap?) -> Bool {
     every x in 0..screen.width { screen.get(x, y) != snapshot.get(x, y) }
   }
 }
+
+// What must never happen, worded without the rules for clips and patterns: a repaint that changes a
+// pixel which wasn't exposed, or leaves one that was any different from how `fill all` would.
+pub proof fn repaints_just_what_was_exposed(
+  paint: Paint,
+  before: Workbench,
+  repainted: Workbench,
+  filled: Workbench,
+) {
+  require before.screen is some(screen)
+    and is_outcome(:fill_exposed(paint), before, has_yes: false, after: repainted)
+    and is_outcome(:fill(screen.bounds(), paint), before, has_yes: false, after: filled)
+  claim (before.screen, repainted.screen, filled.screen)
+      is (some(snapshot), some(screen), some(all))
+    and every y in 0..snapshot.height {
+      every x in 0..snapshot.width {
+        if before.exposed.has(x, y) {
+          screen.get(x, y) == all.get(x, y)
+        } else {
+          screen.get(x, y) == snapshot.get(x, y)
+        }
+      }
+    }
+}
