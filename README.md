@@ -92,23 +92,25 @@ These hold for every framebuffer, depth, pair of rectangles, mask, operation and
 - A yes is a next line that reads `y` or `yes`, or one of those entered at the question. Each of those counts as a yes, and nothing else does. A next line that reads `n` or `no`, or is blank, is a no, and any other is no answer.
 - In the line editor, the question waits for a key just when the very next pasted line isn't `y`, `yes`, `n` or `no`, and no later line answers it. Ctrl-C at the question drops the rest of the paste, and any other reply keeps it.
 - A `fill` gives each pixel of its rectangle that's inside the clip the value or the pattern that was asked for, and changes no other. A pattern's pixels, even those of `noise`, depend only on the depth, the rectangle's size and their place in it.
+- `fill exposed` gives each remembered pixel that's inside the clip the value that `fill all` would, and changes no other.
+- Each blit that isn't refused or skipped replaces the remembered pixels with just those that it exposed, which may be none. `screen` forgets them, and nothing else changes them.
 - `screen` gives a framebuffer of zeros, of the size and depth that were asked for. `show`, `mask`, `clip`, `help`, `quit`, comments and blank lines leave the screen alone.
 - Only defining a mask changes the masks, and it changes only the one that it names.
-- A command that parses is refused just when it lacks its framebuffer or its mask, its value doesn't fit a pixel, or its question gets no answer. A refused line doesn't change the screen, the masks or the clip.
-- A command leaves the same screen, masks and clip whether or not it sees a Ctrl-C in its dump or its boxes. Once a Ctrl-C is seen, the pasted lines that haven't run are dropped before the next command.
+- A command that parses is refused just when it lacks its framebuffer or its mask, its value doesn't fit a pixel, or its question gets no answer. A refused line doesn't change the screen, the masks, the clip or the remembered pixels.
+- A command leaves the same screen, masks, clip and remembered pixels whether or not it sees a Ctrl-C in its dump or its boxes. Once a Ctrl-C is seen, the pasted lines that haven't run are dropped before the next command.
 - Nothing reads or writes outside the framebuffer or a mask, whether it's a blit, a fill or a dump.
 
 Start from `Workbench.run` in src/workbench.stet. Its claims rest on src/outcome.stet, src/blit.stet, src/pattern.stet and src/region.stet, which say what each command should do. Those about a blit's boxes are in src/plan.stet.
 
 ## What's only tested
 - Turning a typed line into a command, which includes what `all` stands for, the operations' names (against X11's numbering) and a mask's bits.
-- Everything that's printed, including which pixels a dump shows and the direction that a blit reports.
+- Everything that's printed, including which pixels a dump shows, the direction that a blit reports, and that `fill exposed` lists the boxes that the blit did.
 - That a list of boxes is cut into bands and ordered just as described above, and how quickly it's worked out.
 - The values of `noise`, which are pinned at 1, 4 and 32 bits, and how scattered they are at 1 and 32 bits.
 - Reading lines and running them in turn, the keys that answer the question at a terminal, line editing and completion.
 - Catching Ctrl-C so that it doesn't end the program, stopping a dump or a list promptly, and forgetting the presses before the next entry.
 
-Random sessions, with clips and without, run through the real main, and their output is compared with that of a separate plain model (src/model.tests), which has every pattern but `noise`. So do random pastes, with each kind of reply to the question. The scripts in test/ run the built program at the largest size, on long scripts, through clips of 200 rectangles, at a real terminal with its output redirected or not, and with Ctrl-C pressed at random moments.
+Random sessions, with clips and without, run through the real main, and their output is compared with that of a separate plain model (src/model.tests), which has every pattern but `noise`. So do random repaints, with other commands and clips since the scroll, and random pastes, with each kind of reply to the question. The scripts in test/ run the built program at the largest size, on long scripts, through clips of 200 rectangles, at a real terminal with its output redirected or not, and with Ctrl-C pressed at random moments.
 
 ## What's checked at run time
 The program's own indexes and arithmetic are proved safe, apart from the count of input lines. Libraries keep their own checks, and nothing is proved about running out of memory.
