@@ -81,24 +81,34 @@ filled 2,0,2,1
 - A blit asks first only if it still reaches every pixel of the screen through the clip.
 
 ## What's proved
-These hold for every framebuffer, depth, pair of rectangles, mask, operation and clip. Those about a command start from what its line was parsed as, and end at the pixels that it leaves. With no clip set, every pixel counts as inside the clip.
-- After a `blit` command, each pixel inside the clip is what reading the whole source from a snapshot would give, for the rectangles and the named mask that were asked for, however they overlap. Each operation follows its truth table, bit by bit.
-- No pixel outside the clipped destination changes, and nor does one whose mask bit is zero.
-- No fill or blit changes a pixel outside the clip, and each pixel inside it gets exactly what it would get without the clip.
-- `clip` leaves just the pixels of the screen that its rectangles give, taken from left to right. `clip off` and `screen` remove the clip, and nothing else changes it.
-- The boxes that are worked out for a blit hold each reached pixel exactly once, and no other, and none reads a pixel that an earlier one wrote. Its exposed boxes hold just the reached pixels whose source is outside the clip, and there are none if the operation's truth table ignores the source. A fill's boxes hold just the pixels that it reached. Printing these lists is only tested.
-- The word-at-a-time path, which the workbench uses for each box, leaves exactly the same framebuffer as the pixel-at-a-time one, and always finishes.
-- A blit that reaches the whole screen through the clip asks once, and no other command asks. It's applied after a yes, and otherwise nothing changes. So no blit changes every pixel without a yes.
-- A yes is a next line that reads `y` or `yes`, or one of those entered at the question. Each of those counts as a yes, and nothing else does. A next line that reads `n` or `no`, or is blank, is a no, and any other is no answer.
-- In the line editor, the question waits for a key just when the very next pasted line isn't `y`, `yes`, `n` or `no`, and no later line answers it. Ctrl-C at the question drops the rest of the paste, and any other reply keeps it.
-- A `fill` gives each pixel of its rectangle that's inside the clip the value or the pattern that was asked for, and changes no other. A pattern's pixels, even those of `noise`, depend only on the depth, the rectangle's size and their place in it.
-- `fill exposed` gives each remembered pixel that's inside the clip the value that `fill all` would, and changes no other.
-- Each blit that isn't refused or skipped replaces the remembered pixels with just those that it exposed, which may be none. `screen` forgets them, and nothing else changes them.
-- `screen` gives a framebuffer of zeros, of the size and depth that were asked for. `show`, `mask`, `clip`, `help`, `quit`, comments and blank lines leave the screen alone.
-- Only defining a mask changes the masks, and it changes only the one that it names.
-- A command that parses is refused just when it lacks its framebuffer or its mask, its value doesn't fit a pixel, or its question gets no answer. A refused line doesn't change the screen, the masks, the clip or the remembered pixels.
-- A command leaves the same screen, masks, clip and remembered pixels whether or not it sees a Ctrl-C in its dump or its boxes. Once a Ctrl-C is seen, the pasted lines that haven't run are dropped before the next command.
+These hold for every framebuffer, depth, pair of rectangles, mask, operation and clip. They start once a line has been read and parsed, and say nothing about what's printed. With no clip set, every pixel counts as inside the clip.
+
+Drawing:
+- A blit gives what reading its whole source from a snapshot would give, however the rectangles overlap. Each operation follows its truth table, bit by bit.
+- A blit changes no pixel outside its clipped destination, and none whose mask bit is zero.
+- The word-at-a-time path, which every blit uses, always finishes, and leaves exactly the same framebuffer as going a pixel at a time.
+- A fill gives each pixel of its rectangle the value or the pattern that you asked for, and changes no other. A pattern, even `noise`, depends only on the depth, the rectangle's size and the pixel's place in it.
 - Nothing reads or writes outside the framebuffer or a mask, whether it's a blit, a fill or a dump.
+
+Clips:
+- `clip` keeps just the pixels of the screen that its rectangles give, taken from left to right. `clip off` and `screen` remove the clip, and nothing else changes it.
+- No fill or blit changes a pixel outside the clip, and each pixel inside it gets exactly what it would get without the clip.
+- A blit's boxes hold each pixel that it reaches exactly once, and no other. No box reads a pixel that an earlier one wrote. A fill's boxes hold just the pixels that it reaches.
+- A blit exposes just the pixels that it reaches from a source outside the clip, or none if its operation ignores the source.
+- Those exposed pixels are remembered until `screen`, or the next blit that isn't refused or skipped. `fill exposed` gives those inside the clip the values that `fill all` would, and changes no other pixel.
+
+The whole-screen question:
+- A blit that reaches the whole screen through the clip asks once, and no other command asks. It's applied after a yes, and otherwise nothing changes. So no blit changes every pixel without a yes.
+- `y` and `yes` mean yes, and nothing else does. In a script, the next line answers: `n`, `no` or a blank line means no, and anything else is no answer.
+- In a paste, the very next line answers if it's `y`, `yes`, `n` or `no`. Otherwise the question waits for the keyboard, and no later line of the paste answers it. Ctrl-C at the question drops the rest of the paste, and any other reply keeps it.
+
+The session:
+- `screen` gives a framebuffer of zeros, of the size and depth that you asked for. Only `screen`, `fill` and `blit` change the screen.
+- Only defining a mask changes the masks, and it changes only the one that it names.
+- A well-formed command is refused just when it lacks its framebuffer or its mask, its value doesn't fit a pixel, or its question gets no answer. A refused line doesn't change the screen, the masks, the clip or the exposed pixels.
+- Ctrl-C during a dump or a list of boxes doesn't affect what the command changes. Once the workbench notices the press, the rest of a paste is dropped.
+
+The rules about a paste are proved only for one that the line editor takes whole. That needs a terminal that marks pastes, and a prompt that's waiting. Any other paste, such as one made while a command is at work, arrives as typed keys. Its lines after a whole-screen blit can then be lost, and a very long line can be cut short (see REVIEWS.md).
 
 Start from `Workbench.run` in src/workbench.stet. Its claims rest on src/outcome.stet, src/blit.stet, src/pattern.stet and src/region.stet, which say what each command should do. Those about a blit's boxes are in src/plan.stet.
 
@@ -107,7 +117,7 @@ Start from `Workbench.run` in src/workbench.stet. Its claims rest on src/outcome
 - Everything that's printed, including which pixels a dump shows, the direction that a blit reports, and that `fill exposed` lists the boxes that the blit did.
 - That a list of boxes is cut into bands and ordered just as described above, and how quickly it's worked out.
 - The values of `noise`, which are pinned at 1, 4 and 32 bits, and how scattered they are at 1 and 32 bits.
-- Reading lines and running them in turn, the keys that answer the question at a terminal, line editing and completion.
+- Reading lines, splitting a paste into them and running them in turn, the keys that answer the question at a terminal, line editing and completion.
 - Catching Ctrl-C so that it doesn't end the program, stopping a dump or a list promptly, and forgetting the presses before the next entry.
 
 Random sessions, with clips and without, run through the real main, and their output is compared with that of a separate plain model (src/model.tests), which has every pattern but `noise`. So do random repaints, with other commands and clips since the scroll, and random pastes, with each kind of reply to the question. The scripts in test/ run the built program at the largest size, on long scripts, through clips of 200 rectangles, at a real terminal with its output redirected or not, and with Ctrl-C pressed at random moments.
