@@ -30,3 +30,24 @@ I ran 4,000 random scripts of 80 commands against a model of my own, at every de
 ### For the owner to decide
 - **Should `fill exposed` say when a changed clip hides some of its boxes?** It fills and lists only the rest, so stale pixels can stay with no word about them. Whether it should obey that clip at all is the open question in NOTES.md.
 - **Is a clip of thousands of rectangles fast enough?** 200 rectangles are well within the promised second. A round window of 16,384 one-row rectangles takes 6 s to set, against 0.3 s for 4,096, and Ctrl-C lets a command finish its change.
+
+## 2027-01-07, at c6de955
+
+This second review looked where the first didn't. At a terminal I tried Ctrl-C at each stage of a paste, slow output, pastes of up to 16 MB or with pauses, tabs, CRLF and Latin-1, Ctrl-R, Alt-Enter, resizing, windows of 0 to 65,535 columns, signals, and a closed terminal. With scripts I tried a full disk, closed, non-blocking and socket streams, a byte-order mark, two million lines, and clips with millions of boxes. I read the drawing code and found nothing wrong, but didn't repeat the comparison with a model. I found one bug. The three above are still open, since no code has changed.
+
+### Bugs
+1. **Ctrl-C is ignored while a long paste scrolls by after Enter, and the whole paste then runs.** In the line editor, enter `screen 4 2 4` and `fill all count`. Paste what this prints, with marks, and wait until the editor shows it:
+
+       python3 -c "print('mask m ' + '/'.join(['1' * 640] * 480) + '\nfill all 7\nshow')"
+
+   Press Enter, which prints the paste again, and press Ctrl-C while that's scrolling by. I used a pseudo-terminal that's read at 100 KB a second, like a slow link, where the scrolling lasts 3 s. I pressed after 1 s, and in another run after 2 s.
+   - Right: `interrupted`, with the screen still `0 1 2 3` and `4 5 6 7`. README.md says that Ctrl-C stops "the rest of a paste", and none of it had run. A press before Enter drops the paste, and a press during its commands drops the rest.
+   - Seen: no `interrupted`. The mask is defined, `fill all 7` overwrites the screen, and `show` gives rows of `7 7 7 7`. Only then does `^C` appear, at the next prompt.
+   - It happens in a local tmux too, for a shorter time. With 100,000 lines of `fill 0,0,1,1 1` and then `fill all 7`, a press 0.2 s after Enter is ignored, and one after 0.5 s stops the paste.
+   - A short paste is affected only if the two keys arrive together. Then `show` and `fill all 7` at 1920 by 1080 print the whole 18 MB dump, and fill the screen.
+
+### For the owner to decide
+- **Far fewer rectangles than the first review's 16,384 can make a clip slow.** On `screen 16384 16384 1`, I set `'clip ' + ' plus '.join(f'{8*i},{2*i},4,9000' for i in range(N))`. It takes 0.1 s for 200 stripes, 15 s for 1,000 and 133 s for 2,000, though listing the million boxes of the 1,000 again takes under 0.2 s. At 1920 by 1080, 960 such stripes, a pixel wide, take 7 s. I don't count it as a bug, since the promise is for 200, and 5,000 small scattered windows take only 1 s.
+- **Should a script that was saved on Windows paste as it pipes?** tmux's `paste-buffer -p` turns each CRLF into two line ends, so a blank line comes between a whole-screen blit and its `y`, and the question waits for the keyboard. `paste-buffer -p -r` works. A pasted byte-order mark gets the first line refused, as ``unknown command `screen` `` with the mark unseen, and the rest runs on the old screen.
+- **Should the question reach the terminal with `> log 2>&1`?** It goes only to the log, so the program waits with nothing shown. NOTES.md says that with the output redirected, "the question still shows on the terminal".
+- **Should Ctrl-D count while a command is at work?** Pressed during `fill all count` on the largest screen, it's lost and the prompt comes back. A `quit` that's typed then does end the program.
