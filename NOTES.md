@@ -1,7 +1,7 @@
 # Notes
 
 ## Open questions about the spec
-- Should `fill exposed` draw through a clip that I've changed since the blit? Its ticket says that it fills each exposed box, and that the boxes last through a `clip`. But rule 9 says that no fill changes a pixel outside the clip, and ignoring that would paint over a window that has since moved on top. So it fills and lists only what's inside the current clip, and `clip off` lets it fill every box.
+None.
 
 ## Rules that must always hold
 1. A blit gives what I'd get by reading the whole source from a snapshot taken before it began, however the rectangles overlap.
@@ -30,7 +30,7 @@
 - A mask's size shapes a blit's `box` and `exposed` lines, but its bits don't.
 - `exposed` lines go top to bottom and left to right, whichever way the blit goes. `invert`, `set`, `clear` and `noop` list none.
 - A blit with no clip set exposes nothing, so it leaves no boxes for `fill exposed`.
-- If the clip now hides some of the exposed pixels, `fill exposed` lists the rest, banded afresh. If it hides them all, it says `nothing is left after clipping`. The hidden ones are still remembered.
+- If the clip now hides some of the exposed pixels, `fill exposed` fills and lists just the rest, banded afresh, and says nothing of the hidden ones, which are still remembered. If it hides them all, it says `nothing is left after clipping`.
 - Any `clip` before there's a screen is a mistake, even `clip off`. After that, `clip off` is allowed with no clip set.
 - A clip of the whole screen is still a clip, so a blit lists its box. An empty clip lets nothing be drawn.
 - A pattern starts at its rectangle's corner, even if that's off the screen, and keeps the low bits of a value that's too large. A solid value that's too large is refused.
@@ -43,5 +43,7 @@
 - Up recalls a paste whole, with its answers, and they count again when I enter it. So do those in lines that I join with Alt-Enter.
 - In the line editor, Ctrl-C during a command stops or skips its lists of boxes and its dump, drops the pasted lines that haven't run, and says `interrupted` on a line of its own. The command still finishes its change, and prints its one-line summary, such as `a clip of 4 boxes`. `fill exposed` and a fill through a clip have only their lists, so they may print nothing. More presses neither end the program nor affect a later command. Without the editor, Ctrl-C ends the program.
 - In the line editor, mistakes don't affect the exit code.
-- There's no line editor while the output is redirected, as in `| tee log`, or on a terminal that can't move its cursor (TERM=dumb). Lines are then read like a script, and the question still shows on the terminal.
+- There's no line editor while the output is redirected, as in `| tee log`, or on a terminal that can't move its cursor (TERM=dumb). Lines are then read like a script, and the question still shows on the terminal. If the mistakes are redirected too, as in `> log 2>&1`, the question goes with the output instead.
+- Ctrl-D needn't count while a command is at work.
+- A paste is taken as the terminal sends it, so a byte-order mark or doubled line ends aren't repaired. Such a script can be piped.
 - Nothing is saved, so history lasts for one session.
