@@ -1,12 +1,9 @@
 #!/usr/bin/env python3
 """Presses Ctrl-C while the built program is at work, at a real pseudo-terminal."""
-import os, signal, sys, termios, time
+import os, signal, sys, time
 
 sys.dont_write_bytecode = True
-from pty_session import exit_code, paste, press, spawn, start
-
-CTRL_C = "\x03"
-PROMPT = "blitter>"
+from pty_session import *
 
 signal.alarm(300)
 
@@ -34,14 +31,35 @@ for dump, pixels in [("show", "00000000"), ("mask m", "# # #"), ("show 0,0,20,10
     assert len(seen) < 150_000, len(seen)
     press(terminal, "show 0,0,1,1\r", "0  00000000\r\n", PROMPT)
 
-# A fill that has begun is finished. The terminal echoes only while a command is at work.
+# A fill that has begun is finished.
 press(terminal, "screen 8192 8192 32\r", "bits each", PROMPT)
 press(terminal, "fill all count\r", "\r\n")
-while not termios.tcgetattr(terminal)[3] & termios.ECHO:
-    time.sleep(0.001)
+wait_until_at_work(terminal)
 press(terminal, CTRL_C, "\ninterrupted\r\n", PROMPT)
 press(terminal, "show 8190,8191,2,1\r", "03fffffe 03ffffff", PROMPT)
 press(terminal, "\x04")
+assert exit_code(pid) == 0
+
+# Ctrl-C while a paste scrolls by after Enter, at 100 KB a second, drops all of it.
+pid, terminal = start()
+press(terminal, "screen 4 2 4\r", "bits each", PROMPT)
+press(terminal, "fill all count\r", "filled", PROMPT)
+press(terminal, marked(ones(640, 480), "fill all 7", "show", ""), "fill all 7")
+press(terminal, "\r")
+for _ in range(100):
+    read_on(terminal, 1000)
+    time.sleep(0.01)
+seen = press(terminal, CTRL_C, "\ninterrupted\r\n", PROMPT)
+seen += press(terminal, "show\r", "0  0 1 2 3\r\n1  4 5 6 7\r\n", PROMPT)
+assert b"^C" not in seen
+press(terminal, "mask m\r", "there's no mask named `m`", PROMPT)
+
+# So does one that arrives together with Enter.
+press(terminal, "screen 1920 1080 32\r", "bits each", PROMPT)
+seen = press(terminal, paste("show", "fill all 7", "") + CTRL_C, "\ninterrupted\r\n", PROMPT)
+assert b"00000000" not in seen
+press(terminal, "show 0,0,1,1\r", "0  00000000\r\n", PROMPT)
+press(terminal, "quit\r")
 assert exit_code(pid) == 0
 
 # Ctrl-C in a clipped scroll's dump keeps the scroll and the clip.

@@ -3,7 +3,7 @@
 import os, random, signal, subprocess, sys, time
 
 sys.dont_write_bytecode = True
-from pty_session import exit_code, paste, press, start
+from pty_session import *
 
 FRESH = ["mask m 1", "screen 512 256 32"]
 COMMANDS = [
@@ -59,11 +59,6 @@ def interrupt_a_paste(terminal, rng, commands):
     # cut the next dump short.
     state = between_markers(press(terminal, paste(*DUMP_ALL), MARKER, MARKER, "blitter>"))
     assert any(state == state_after(lines[:done]) for done in range(len(lines) + 1)), lines
-
-
-def read_on(terminal, size):
-    while size > 0:
-        size -= len(os.read(terminal, min(size, 65536)))
 
 
 signal.alarm(300)

@@ -1,5 +1,8 @@
 """Helpers for the scripts that type at the built program through a real pseudo-terminal."""
-import fcntl, os, pty, select, struct, termios
+import fcntl, os, pty, select, struct, termios, time
+
+CTRL_C = "\x03"
+PROMPT = "blitter>"
 
 
 def spawn(*command):
@@ -18,8 +21,7 @@ def start(*parent):
 
 def press(terminal, keys, *expected):
     """Types the keys, waits for each expected text in turn, and returns all that it read."""
-    os.write(terminal, keys.encode())
-    seen, at = bytearray(), 0
+    seen, at = send(terminal, keys), 0
     for text in map(str.encode, expected):
         while seen.find(text, at) < 0:
             assert select.select([terminal], [], [], 30)[0], f"no {text!r} in {seen[-500:]!r}"
@@ -29,9 +31,43 @@ def press(terminal, keys, *expected):
     return bytes(seen)
 
 
+def send(terminal, keys):
+    """Like a real terminal, it reads while it waits to write more, and returns what it read."""
+    unsent, seen = memoryview(keys.encode()), bytearray()
+    os.set_blocking(terminal, False)
+    while unsent:
+        readable, writable, _ = select.select([terminal], [terminal], [], 30)
+        assert readable or writable, f"no room for keys after {seen[-500:]!r}"
+        if writable:
+            unsent = unsent[os.write(terminal, unsent) :]
+        else:
+            seen += os.read(terminal, 65536)
+    os.set_blocking(terminal, True)
+    return seen
+
+
+def read_on(terminal, size):
+    while size > 0:
+        size -= len(os.read(terminal, min(size, 65536)))
+
+
+def wait_until_at_work(terminal):
+    """The terminal echoes only while a command is at work."""
+    while not termios.tcgetattr(terminal)[3] & termios.ECHO:
+        time.sleep(0.001)
+
+
+def ones(width, height):
+    return "mask m " + "/".join(["1" * width] * height)
+
+
+def marked(*lines):
+    return "\x1b[200~" + "\r".join(lines) + "\x1b[201~"
+
+
 def paste(*lines):
     """Returns the keys that paste these lines and press Enter."""
-    return "\x1b[200~" + "\r".join(lines) + "\x1b[201~\r"
+    return marked(*lines) + "\r"
 
 
 def exit_code(pid):
