@@ -988,15 +988,39 @@ fn compare_paste_with_model(edit rng: random.Rng, lines: [PastedLine]) {
   expect printed_lines(app) == bench.output
 }
 
+fn any_paste(edit rng: random.Rng) -> List<PastedLine> {
+  List.filled_by(1 + rng.below(8), _ => {
+    if rng.below(3) == 0 { PastedLine.flip } else { pick(edit rng, PastedLine.all) }
+  })
+}
+
 test "any paste prints what the model does, and waits just for the answers that it lacks" (
   seed: u32,
 ) with scenarios {
-  var rng = random.new(seed), lines = List<PastedLine>()
-  for _ in 0..=rng.below(8) {
-    lines.push(if rng.below(3) == 0 { :flip } else { pick(edit rng, PastedLine.all) })
+  var rng = random.new(seed)
+  lines = any_paste(edit rng)
+  with_tool(() => compare_paste_with_model(edit rng, lines))
+}
+
+// Returns what a terminal that doesn't mark pastes sends.
+fn unmarked(lines: [Str]) -> Text { "{lines.join("\r")}\r" }
+
+test "Ctrl-C drops all that was entered before it and hasn't begun, and nothing after it" (
+  seed: u32,
+) with scenarios {
+  var rng = random.new(seed), keys = ""
+  for _ in 0..=rng.below(3) {
+    lines = any_paste(edit rng).map(line => line.text)
+    keys.add(pick(edit rng, [paste(lines), unmarked(lines)]))
+    keys.add(pick(edit rng, ["", "", "fill all", "\u{3}"]))
   }
 
-  with_tool(() => compare_paste_with_model(edit rng, lines))
+  with_tool(() => {
+    app = start_with_count()
+    before = printed_lines(app)
+    app.type_text("{keys}\u{3}show\r")
+    expect printed_lines(app) == before + ["interrupted", "0 1 2 3", "0 0 1 2 3", "1 4 5 6 7"]
+  })
 }
 
 test "a dumb terminal gets plain lines" with scenarios {

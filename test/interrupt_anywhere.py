@@ -61,6 +61,17 @@ def interrupt_a_paste(terminal, rng, commands):
     assert any(state == state_after(lines[:done]) for done in range(len(lines) + 1)), lines
 
 
+def interrupt_behind_more_lines(terminal, rng):
+    """The press may come before the paste begins, and wait behind more than a terminal holds."""
+    press(terminal, paste(*FRESH), "bits each", PROMPT)
+    comments = ["# a comment"] * rng.choice([0, 1000])
+    press(terminal, paste(*comments, "show", "fill all 7"), rng.choice(["", "00000000"]))
+    more_lines = "fill all 7\r" * rng.choice([0, 1, rng.randrange(4000)])
+    press(terminal, more_lines + CTRL_C, "\ninterrupted\r\n", PROMPT)
+    state = between_markers(press(terminal, paste(*DUMP_ALL), MARKER, MARKER, PROMPT))
+    assert state == state_after([])
+
+
 signal.alarm(300)
 
 # `timeout` passes on the Ctrl-C that it gets, so each press reaches the program twice.
@@ -71,5 +82,7 @@ for seed, parent in enumerate([[], ["timeout", "--foreground", "300"]]):
         interrupt_a_paste(terminal, rng, COMMANDS)
     for _ in range(15):
         interrupt_a_paste(terminal, rng, CLIPPED_COMMANDS)
+    for _ in range(15):
+        interrupt_behind_more_lines(terminal, rng)
     press(terminal, "quit\r")
     assert exit_code(pid) == 0
