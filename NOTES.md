@@ -16,6 +16,7 @@ None.
 10. The boxes that a blit lists hold each reached pixel exactly once, and none reads a pixel that an earlier one wrote.
 11. `fill exposed` changes no pixel outside the boxes that the last blit exposed.
 12. Each pixel that `fill exposed` fills gets the value that `fill all` would put there.
+13. In the line editor, Ctrl-C at any time after Enter drops every pasted line that hasn't begun.
 
 ## Other rules that a user would notice
 - `invert` flips the destination and ignores the source's pixels. `copy-inverted` writes the flipped source.
@@ -42,6 +43,10 @@ None.
 - In the line editor, the pasted line right after a whole-screen blit answers its question if it's `y`, `yes`, `n` or `no`, in any case and with any spaces around it. The question is still shown, with that answer. After any other line, even a blank one, or none, the question waits for the keyboard, and then the rest of the paste runs.
 - Up recalls a paste whole, with its answers, and they count again when I enter it. So do those in lines that I join with Alt-Enter.
 - In the line editor, Ctrl-C during a command stops or skips its lists of boxes and its dump, drops the pasted lines that haven't run, and says `interrupted` on a line of its own. The command still finishes its change, and prints its one-line summary, such as `a clip of 4 boxes`. `fill exposed` and a fill through a clip have only their lists, so they may print nothing. More presses neither end the program nor affect a later command. Without the editor, Ctrl-C ends the program.
+- Ctrl-C drops lines that I typed ahead as it does pasted ones, even a single line whose Enter arrived together with it. What I type after it is kept. If it comes before a whole-screen blit has asked, the blit is skipped, even if the paste has a yes.
+- A terminal holds a Ctrl-C back behind about 4 KB of lines that were pasted during a command. That command's dump then runs to its end, but no other line begins.
+- While a command is at work, Backspace only erases what I've typed ahead since that command began.
+- Keys that have already arrived behind `quit` or Ctrl-D are dropped, and don't reach the shell.
 - In the line editor, mistakes don't affect the exit code.
 - There's no line editor while the output is redirected, as in `| tee log`, or on a terminal that can't move its cursor (TERM=dumb). Lines are then read like a script, and the question still shows on the terminal. If the mistakes are redirected too, as in `> log 2>&1`, the question goes with the output instead.
 - Ctrl-D needn't count while a command is at work.

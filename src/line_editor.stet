@@ -5,6 +5,7 @@ import terminal
 import unix { InputMode }
 import extra/prompt { LineResult }
 import extra/term_ui { Completions, Validation }
+import ./keyboard { Waiting, WaitingFirst }
 
 pub type LineEditor {
   input: prompt.Input,
@@ -17,10 +18,26 @@ pub fn LineEditor.new(interrupts: SignalQueue) -> LineEditor {
   LineEditor { input: prompt.Input("blitter> ", []), interrupts }
 }
 
-// Whether Ctrl-C has been pressed since the last entry was read, other than at a question.
+// Whether Ctrl-C has been seen since the last entry's Enter, other than at a question.
 pub fn LineEditor.is_interrupted(edit self) -> Bool {
-  if @interrupts.next(wait: 0s) is not none { @has_seen_ctrl_c = true }
+  _ = @take_signal(wait: 0s)
   @has_seen_ctrl_c
+}
+
+fn LineEditor.take_signal(edit self, wait: Duration) -> Bool {
+  if @interrupts.next(wait) is none { return false }
+  Waiting.clear()  // The terminal has dropped the keys that it held, too.
+  @has_seen_ctrl_c = true
+  true
+}
+
+// Ctrl-C isn't always a signal. It's a key if the keys were raw when it was pressed, and a terminal
+// that's full of keys doesn't get to it at all. So call this before a line begins.
+pub fn LineEditor.look_for_ctrl_c(edit self) {
+  _keys = hold_raw_keys()
+  if @is_interrupted() { return }
+  keyboard.catch_up()
+  @has_seen_ctrl_c = Waiting.drop_through_ctrl_c()
 }
 
 // A signal ends the input, and then the program.
@@ -28,18 +45,27 @@ pub fn LineEditor.read_entry(edit self, complete: fn(Str) -> Completions) -> Lin
   _keys = hold_raw_keys()
 
   // No more presses can be queued now, so none is left over for the next entry.
-  if @is_interrupted() { @finish_interruption() }
-  terminal.prompt(screen => with ScreenIo = screen {
+  @look_for_ctrl_c()
+  if @has_seen_ctrl_c { @finish_interruption() }
+  entry = terminal.prompt(screen => with ScreenIo = screen, ScreenIo = WaitingFirst {} {
     @input.read(complete) catch _ { :eof }
   }) catch Interrupted(_) {
     :eof
   }
+
+  if entry is not :text(_) { return entry }
+
+  // After Enter, the editor printed the entry again, which takes a while if it's a long paste.
+  @look_for_ctrl_c()
+  if @has_seen_ctrl_c { :interrupted } else { entry }
 }
 
 fn LineEditor.finish_interruption(edit self) {
   // A parent such as `timeout` passes on the Ctrl-C that it got too. At the prompt, that late copy
   // would end the program.
-  while @interrupts.next(wait: 100ms) is not none {}
+  while @take_signal(wait: 100ms) {}
+  keyboard.catch_up()
+  _ = Waiting.drop_through_ctrl_c()
   @has_seen_ctrl_c = false
 
   // This line may have ^C on it, or part of a row. In raw mode, a new line needs its own CR.
@@ -51,7 +77,12 @@ pub fn ask(question: Str, validate: fn(Str, Str) -> Validation) -> LineResult {
   var input = prompt.Input(question, [])
   input.drops_stray_enter = true
   _keys = hold_raw_keys()
-  terminal.prompt(screen => with ScreenIo = screen { input.read(validate: validate) })
+  reply = terminal.prompt(screen => with ScreenIo = screen, ScreenIo = WaitingFirst {} {
+    input.read(validate: validate)
+  })
+
+  if reply is :interrupted { _ = Waiting.drop_through_ctrl_c() }  // More presses count as this one.
+  reply
 }
 
 // By itself, `terminal.prompt` ends the program at a Ctrl-C that comes just before it makes the

@@ -49,8 +49,14 @@ pub fn User.next_command(edit self, complete: fn(Str) -> Completions) -> Text? {
 
   claim if succeeds { last User.next_line returned line and line == result }
 
+  @look_for_ctrl_c()
   if @has_interrupted() { @unread.clear() }
   @next_line(complete)
+}
+
+// With no pasted lines to drop, that's left to the next prompt or question.
+fn User.look_for_ctrl_c(edit self) {
+  if not @unread.is_empty() and edit @source is :editor(editor) { editor.look_for_ctrl_c() }
 }
 
 fn User.next_line(edit self, complete: fn(Str) -> Completions = term_ui.no_completions) -> Text? {
@@ -96,10 +102,16 @@ pub fn User.confirm(edit self, question: Str) -> Bool {
         or (last User.next_line returned some(line) and is_yes(line)))
   }
 
-  // The user always gets to answer, and a line is refused just when it's neither a yes nor a no.
-  claim terminal.prompt called or User.next_line called
+  // A Ctrl-C that came before the question drops the rest of the paste, and any answer in it.
+  claim if (old self).is_interactive() { User.has_interrupted called }
+  claim if User.has_interrupted returned true { succeeds and not result and @unread.is_empty() }
+
+  // Otherwise the user gets to answer, and a line is refused just when it's neither a yes nor a no.
+  claim terminal.prompt called or User.next_line called or User.has_interrupted returned true
   claim if succeeds {
-    prompt.Input.read called or last User.next_line returned some(_)
+    prompt.Input.read called
+      or last User.next_line returned some(_)
+      or User.has_interrupted returned true
   }
 
   claim if last User.next_line returned some(line) { succeeds == (is_yes(line) or is_no(line)) }
@@ -108,15 +120,15 @@ pub fn User.confirm(edit self, question: Str) -> Bool {
 
   // In the editor, the very next pasted line answers if it can, and only otherwise is a key
   // awaited.
-  claim if (old self).is_interactive() {
-    if (old self).has_pasted_answer() {
+  claim not (old self).is_interactive()
+    or User.has_interrupted returned true
+    or if (old self).has_pasted_answer() {
       terminal.prompt never called
         and last User.next_line returned line
         and line == (old @unread).first()
     } else {
       terminal.prompt called and User.next_line never called
     }
-  }
 
   // Ctrl-C at the question drops the rest of the paste, and any other key keeps it.
   claim if succeeds and terminal.prompt called {
@@ -128,6 +140,12 @@ pub fn User.confirm(edit self, question: Str) -> Bool {
   }
 
   if not @is_interactive() { return @confirm_by_next_line(question) }
+  @look_for_ctrl_c()
+  if @has_interrupted() {
+    @unread.clear()
+    return false
+  }
+
   if @unread.first() is some(line) and not line.is_blank() and parse_answer(line) is some(answer) {
     Console.print("{question} [y/N] {line.trim()}")
     _ = @next_line()

@@ -15,7 +15,11 @@ press(terminal, "\x1b[A\r", "Apply it?")
 press(terminal, "y\r", "0  f f", "blitter>")
 
 # Keys that are typed ahead aren't lost, whether they're for the question or the next prompt.
-press(terminal, "blit clear all all\ry\rabc\x03fill all 3\rshow\r", "0  0 0", "0  3 3", "blitter>")
+press(terminal, "blit clear all all\ry\rfill all 3\rshow\r", "0  0 0", "0  3 3", "blitter>")
+
+# Ctrl-C drops those before it, and keeps those after it.
+press(terminal, "blit clear all all\ry\rabc\x03show\r", "interrupted", "0  3 3", "blitter>")
+press(terminal, "abc\x03fill all 4\rshow\r", "0  4 4", "blitter>")
 press(terminal, "\x04")
 assert exit_code(pid) == 0
 
