@@ -65,6 +65,10 @@ def marked(*lines):
     return "\x1b[200~" + "\r".join(lines) + "\x1b[201~"
 
 
+def unmarked(*lines):
+    return "".join(line + "\r" for line in lines)
+
+
 def paste(*lines):
     """Returns the keys that paste these lines and press Enter."""
     return marked(*lines) + "\r"
