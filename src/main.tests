@@ -953,13 +953,13 @@ fn printed_lines(app: HostProcess) -> List<Text> {
     .map(line => if line.starts_with(asking) { "{asking}" } else { line.words().list().join(" ") })
 }
 
-// Pastes the lines, and replies at the keyboard just when the paste doesn't answer a question.
-fn compare_paste_with_model(edit rng: random.Rng, lines: [PastedLine]) {
+// Sends the keys that enter the lines, and replies just when those don't answer a question.
+fn compare_paste_with_model(edit rng: random.Rng, lines: [PastedLine], keys: Str) {
   app = start_with_count()
   var bench = Model(), at = 0
   bench.screen(4, 2, 4)
   bench.fill(:all, "count")
-  app.type_text(paste(lines.map(line => line.text)))
+  app.type_text(keys)
   while at < lines.size {
     line = lines[at]
     at += 1
@@ -999,11 +999,48 @@ test "any paste prints what the model does, and waits just for the answers that 
 ) with scenarios {
   var rng = random.new(seed)
   lines = any_paste(edit rng)
-  with_tool(() => compare_paste_with_model(edit rng, lines))
+  with_tool(() => compare_paste_with_model(edit rng, lines, paste(lines.map(line => line.text))))
 }
 
 // Returns what a terminal that doesn't mark pastes sends.
 fn unmarked(lines: [Str]) -> Text { "{lines.join("\r")}\r" }
+
+test "lines that arrive together run as one paste does, whichever of them are marked" (seed: u32)
+    with scenarios {
+  var rng = random.new(seed), keys = "", at = 0
+  lines = any_paste(edit rng)
+  while at < lines.size {
+    piece = lines[at..at + 1 + rng.below(lines.size - at)].map(line => line.text)
+    at += piece.size
+
+    // Without marks, a tab is the Tab key.
+    keys.add(pick(edit rng, [paste(piece + [""]), unmarked(piece).replace("\t", " ")]))
+  }
+
+  with_tool(() => compare_paste_with_model(edit rng, lines, keys))
+}
+
+test "lines that wait for a question keep their editing keys, and their place in the history"
+    with scenarios {
+  with_tool(() => {
+    app = start_with_count()
+    press(app, "blit invert all all\rfill a\t77\u{7f}\rshow\r", asking)
+    press(app, "n\r", "0  7 7 7 7\n1  7 7 7 7\nblitter>")
+    press(app, "\u{1b}[A\u{1b}[A", "blitter> fill all 7")
+  })
+}
+
+test "an unfinished line waits for the prompt, unless it's next and begins an answer"
+    with scenarios {
+  (ahead, answer, next) =
+    each(("sho", "", " sho"), ("\ry", "", " y"), ("y", " y", ""), ("Ye", " Ye", ""))
+  with_tool(() => {
+    app = start_with_count()
+    press(app, "blit invert all all\r{ahead}", asking + answer)
+    press(app, "\u{15}n\r", "blitter>{next}")  // Ctrl-U empties the answer.
+    expect visible_text(app).contains("{asking} n\nskipped\n")
+  })
+}
 
 test "Ctrl-C drops all that was entered before it and hasn't begun, and nothing after it" (
   seed: u32,
