@@ -6,15 +6,34 @@ import extra/tui
 
 const ctrl_c = 3
 const read_size = 65536
+const paste_start = "\u{1b}[200~"
+const paste_end = "\u{1b}[201~"
+
+// Nobody types this many bytes at once, so they're a paste. It's taken to be over at a pause.
+const burst_size = 64
+const pause = 100ms
+
+// Enter sends a CR, which a terminal turns into an LF unless the keys are raw.
+pub const line_ends = ascii_set("\r\n")
 
 // It's a port because the editor reads in a task of its own.
-pub shared port Waiting = Keys { add, take_first, drop_through_ctrl_c, clear }
+pub shared port Waiting = Keys {
+  add,
+  is_in_marked_paste,
+  take_first,
+  drop_through_ctrl_c,
+  clear,
+  first_line,
+  set_aside,
+  bring_back,
+}
 
 default Waiting = Keys {}
 
 type Keys {
   bytes: Deque<u8> = Deque(),
   size_through_ctrl_c: Size = 0,  // of the bytes up to the last Ctrl-C, or 0 if there's none
+  aside: Deque<u8> = Deque(),  // what came before the question that's open
   parser: tui.InputParser = tui.InputParser(read_size),  // only to tell where a marked paste ends
 }
 
@@ -41,10 +60,69 @@ fn Keys.drop_through_ctrl_c(edit self) -> Bool { not @take_first(@size_through_c
 
 fn Keys.clear(edit self) { self = Keys {} }
 
-// Adds the keys that have arrived, without waiting for more. The keys have to be raw. Otherwise a
-// Ctrl-C could empty the terminal just as it's read, and the read would block until the next Enter.
-pub fn catch_up() {
-  while tasks.race(() => {}, () => Stdin.read(read_size)).1 is :ok(bytes) { Waiting.add(bytes) }
+// It includes the line's end if that has arrived, and leaves out a paste's marks.
+fn Keys.first_line(self) -> Text {
+  @first_line_with_marks().utf8_lossy().replace(paste_start, "").replace(paste_end, "")
+}
+
+fn Keys.first_line_with_marks(self) -> List<u8> {
+  var line = List<u8>()
+  for byte in @bytes {
+    line.push(byte)
+    if line_ends.has(byte) { break }
+  }
+
+  line
+}
+
+// Keeps the keys from a question, until `bring_back`. None of them may be a Ctrl-C.
+fn Keys.set_aside(edit self, except_first_line: Bool) {
+  var kept = ""
+  if except_first_line {
+    kept = @first_line()
+    taken = @take_first(@first_line_with_marks().size).utf8_lossy()
+    if taken.count(paste_start) > taken.count(paste_end) {
+      for byte in paste_start.bytes.reversed() { @bytes.push_front(byte) }
+    }
+  }
+
+  swap(edit @bytes, edit @aside)
+  for byte in kept.bytes { @bytes.push_back(byte) }
+}
+
+// They go in front of any keys that came behind the answer, unless the question was interrupted.
+fn Keys.bring_back(edit self, is_interrupted: Bool) {
+  var earlier = replace(edit @aside, Deque())
+  if is_interrupted {
+    _ = @drop_through_ctrl_c()  // More presses count as the same one.
+    return
+  }
+
+  if @size_through_ctrl_c > 0 { return }  // That press would drop them.
+  for byte in @bytes { earlier.push_back(byte) }
+  @bytes = earlier
+}
+
+// Adds the keys that have arrived, and the rest of any paste that they begin. If it `expects_more`,
+// it waits for a pause in any case.
+//
+// The keys have to be raw. Otherwise a Ctrl-C could empty the terminal just as it's read, and the
+// read would block until the next Enter.
+pub fn catch_up(expects_more: Bool = false) {
+  var is_pasting = expects_more
+  loop {
+    wait = if Waiting.is_in_marked_paste() { forever } else if is_pasting { pause } else { 0s }
+    bytes = read_within(wait) else return
+    Waiting.add(bytes)
+    if bytes.size >= burst_size { is_pasting = true }
+  }
+}
+
+// Unlike a deadline, a race that's over at once still gets the keys that have arrived.
+fn read_within(wait: Duration) -> List<u8>? {
+  (_, arrival) =
+    tasks.race(() => if wait > 0s { _ = tasks.sleep(wait) }, () => Stdin.read(read_size))
+  if arrival is :ok(bytes) { bytes } else { none }
 }
 
 // Gives the editor the waiting keys. It goes inside the provider that `terminal.prompt` gives.

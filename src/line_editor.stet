@@ -33,10 +33,10 @@ fn LineEditor.take_signal(edit self, wait: Duration) -> Bool {
 
 // Ctrl-C isn't always a signal. It's a key if the keys were raw when it was pressed, and a terminal
 // that's full of keys doesn't get to it at all. So call this before a line begins.
-pub fn LineEditor.look_for_ctrl_c(edit self) {
+pub fn LineEditor.catch_up(edit self, expects_more: Bool = false) {
   _keys = hold_raw_keys()
   if @is_interrupted() { return }
-  keyboard.catch_up()
+  keyboard.catch_up(expects_more)
   @has_seen_ctrl_c = Waiting.drop_through_ctrl_c()
 }
 
@@ -45,7 +45,7 @@ pub fn LineEditor.read_entry(edit self, complete: fn(Str) -> Completions) -> Lin
   _keys = hold_raw_keys()
 
   // No more presses can be queued now, so none is left over for the next entry.
-  @look_for_ctrl_c()
+  @catch_up()
   if @has_seen_ctrl_c { @finish_interruption() }
   entry = terminal.prompt(screen => with ScreenIo = screen, ScreenIo = WaitingFirst {} {
     @input.read(complete) catch _ { :eof }
@@ -56,7 +56,7 @@ pub fn LineEditor.read_entry(edit self, complete: fn(Str) -> Completions) -> Lin
   if entry is not :text(_) { return entry }
 
   // After Enter, the editor printed the entry again, which takes a while if it's a long paste.
-  @look_for_ctrl_c()
+  @catch_up()
   if @has_seen_ctrl_c { :interrupted } else { entry }
 }
 
@@ -72,16 +72,21 @@ fn LineEditor.finish_interruption(edit self) {
   Console.print("\r\ninterrupted\r")
 }
 
-// Unlike `prompt.confirm`, this tells Ctrl-C from Ctrl-D.
-pub fn ask(question: Str, validate: fn(Str, Str) -> Validation) -> LineResult {
+// Unlike `prompt.confirm`, this tells Ctrl-C from Ctrl-D. The keys that are waiting are left for
+// the next prompt, apart from their first line if the question `takes_first_line`.
+pub fn ask(
+  question: Str,
+  takes_first_line: Bool,
+  validate: fn(Str, Str) -> Validation,
+) -> LineResult {
   var input = prompt.Input(question, [])
-  input.drops_stray_enter = true
   _keys = hold_raw_keys()
+  Waiting.set_aside(except_first_line: takes_first_line)
   reply = terminal.prompt(screen => with ScreenIo = screen, ScreenIo = WaitingFirst {} {
     input.read(validate: validate)
   })
 
-  if reply is :interrupted { _ = Waiting.drop_through_ctrl_c() }  // More presses count as this one.
+  Waiting.bring_back(is_interrupted: reply is :interrupted)
   reply
 }
 

@@ -919,6 +919,16 @@ test "Ctrl-C at the question drops the rest of the paste, and a no lets it run" 
   })
 }
 
+test "Ctrl-C right behind a yes keeps the blit, and drops its dump and the paste" with scenarios {
+  lines = ["blit invert all all", "fill all 7"]
+  keys = each(paste(lines), unmarked(lines))
+  with_tool(() => {
+    app = start_with_count()
+    press(app, keys, asking)
+    press(app, "y\r\u{3}show\r", "left to right\n\ninterrupted\nblitter> show\n{inverted}blitter>")
+  })
+}
+
 table PastedLine | text: Str             | answer: Str? {
   flip           | "blit invert all all" | none
   fill           | "fill all 7"          | none

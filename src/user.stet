@@ -5,6 +5,7 @@ import terminal
 import extra/prompt
 import extra/term_ui { Completions }
 import ./command { Mistake }
+import ./keyboard { Waiting }
 import ./line_editor { LineEditor }
 
 type Source = editor(LineEditor) | plain(io.Reader)
@@ -49,14 +50,13 @@ pub fn User.next_command(edit self, complete: fn(Str) -> Completions) -> Text? {
 
   claim if succeeds { last User.next_line returned line and line == result }
 
-  @look_for_ctrl_c()
+  if not @unread.is_empty() { @catch_up() }  // Otherwise the prompt does.
   if @has_interrupted() { @unread.clear() }
   @next_line(complete)
 }
 
-// With no pasted lines to drop, that's left to the next prompt or question.
-fn User.look_for_ctrl_c(edit self) {
-  if not @unread.is_empty() and edit @source is :editor(editor) { editor.look_for_ctrl_c() }
+fn User.catch_up(edit self, expects_more: Bool = false) {
+  if edit @source is :editor(editor) { editor.catch_up(expects_more) }
 }
 
 fn User.next_line(edit self, complete: fn(Str) -> Completions = term_ui.no_completions) -> Text? {
@@ -65,9 +65,9 @@ fn User.next_line(edit self, complete: fn(Str) -> Completions = term_ui.no_compl
   while @unread.is_empty() {
     invariant (old @unread).is_empty() or @unread == old @unread
 
-    // A paste can put several lines in one entry.
+    // A paste can put several lines in one entry, and may end with the end of its last.
     entry = try @read_entry(complete)
-    for line in entry.split('\n') { @unread.push_back(line) }
+    for line in entry.trim_suffix("\n").split('\n') { @unread.push_back(line) }
   }
 
   @line_number += 1
@@ -140,25 +140,40 @@ pub fn User.confirm(edit self, question: Str) -> Bool {
   }
 
   if not @is_interactive() { return @confirm_by_next_line(question) }
-  @look_for_ctrl_c()
+
+  // With no answer yet, the rest of a paste gets time to arrive, and a held Enter to be let go.
+  @catch_up(expects_more: not is_pasted_answer(@unread.first() else Waiting.first_line()))
   if @has_interrupted() {
     @unread.clear()
     return false
   }
 
-  if @unread.first() is some(line) and not line.is_blank() and parse_answer(line) is some(answer) {
+  if @unread.first() is some(line) and is_pasted_answer(line) {
     Console.print("{question} [y/N] {line.trim()}")
-    _ = @next_line()
-    return answer
+    return @next_line() is some(answer) and parse_answer(answer) == true
   }
 
   @confirm_by_keys(question)
 }
 
+fn is_pasted_answer(line: Str) -> Bool { not line.is_blank() and parse_answer(line) is not none }
+
 fn User.confirm_by_keys(edit self, question: Str) -> Bool {
-  reply = line_editor.ask("{question} [y/N] ", validate_answer)
+  takes_first_line = @is_for_question(Waiting.first_line())
+  reply = line_editor.ask("{question} [y/N] ", takes_first_line, validate_answer)
   if reply is :interrupted { @unread.clear() }
+  @catch_up()  // A Ctrl-C right behind the answer stops the blit's dump.
   reply is :text(line) and parse_answer(line) == true
+}
+
+// Whole lines that have already arrived count as the rest of the paste, so only the very next one
+// can answer. An unfinished line goes to the question if it could still become an answer.
+fn User.is_for_question(self, waiting: Str) -> Bool {
+  if waiting.find_in(keyboard.line_ends) is not none {
+    return @unread.is_empty() and is_pasted_answer(waiting)
+  }
+
+  ["yes", "no"].any(answer => answer.starts_with(waiting.trim().lower_ascii()))
 }
 
 fn validate_answer(before_cursor: Str, after_cursor: Str) -> term_ui.Validation {
