@@ -1,6 +1,6 @@
 #!/usr/bin/env python3
 """Pastes without marks at a real pseudo-terminal, at a waiting prompt and during a command."""
-import signal, sys
+import signal, sys, time
 
 sys.dont_write_bytecode = True
 from pty_session import *
@@ -52,3 +52,11 @@ for begin in [start, start_busy]:
     press(terminal, unmarked(*FLIP, "", "y", "show"), QUESTION)
     press(terminal, "n\r", "skipped", "unknown command `y`", rows("0"), PROMPT)
     leave(pid, terminal)
+
+# A long line is quick, and can be recalled.
+pid, terminal = start()
+began = time.monotonic()
+press(terminal, unmarked(ones(200, 200)), "a mask of 200 by 200 pixels", PROMPT)
+assert time.monotonic() - began < 2, time.monotonic() - began
+press(terminal, "\x1b[A\r", "a mask of 200 by 200 pixels", PROMPT)
+leave(pid, terminal)
