@@ -43,6 +43,7 @@ None.
 - At the whole-screen question, Enter, Ctrl-C and Ctrl-D mean no in the line editor, and Ctrl-C also drops the pasted lines that haven't run. In a script, a blank line means no. If the next line isn't an answer, the blit is skipped as a mistake and that line runs as a command.
 - In the line editor, the pasted line right after a whole-screen blit answers its question if it's `y`, `yes`, `n` or `no`, in any case and with any spaces around it. The question is still shown, with that answer. After any other line, even a blank one, or none, the question waits for the keyboard, and then the rest of the paste runs.
 - In the line editor, whole lines that have already arrived when the question is asked count as the rest of a paste, even if I typed them. Each is then shown at a prompt and recalled by itself, and its Tabs and editing keys work. An unfinished line waits for the prompt too, unless it's the only one waiting and could still become an answer.
+- The line editor takes 64 bytes or more that arrive at once as a paste, and shows it or runs it once nothing more has come for 0.1 s.
 - Up recalls a marked paste whole, with its answers, and they count again when I enter it. So do those in lines that I join with Alt-Enter.
 - In the line editor, Ctrl-C during a command stops or skips its lists of boxes and its dump, drops the pasted lines that haven't run, and says `interrupted` on a line of its own. The command still finishes its change, and prints its one-line summary, such as `a clip of 4 boxes`. `fill exposed` and a fill through a clip have only their lists, so they may print nothing. More presses neither end the program nor affect a later command. Without the editor, Ctrl-C ends the program.
 - Ctrl-C drops lines that I typed ahead as it does pasted ones, even a single line whose Enter arrived together with it. What I type after it is kept. If it comes before a whole-screen blit has asked, the blit is skipped, even if the paste has a yes.

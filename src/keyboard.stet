@@ -5,6 +5,7 @@ import tasks
 import extra/tui
 
 const ctrl_c = 3
+const control_keys = ascii_set_where(byte => byte < ' ' or byte == 0x7f)
 const read_size = 65536
 const paste_start = "\u{1b}[200~"
 const paste_end = "\u{1b}[201~"
@@ -34,16 +35,38 @@ type Keys {
   bytes: Deque<u8> = Deque(),
   size_through_ctrl_c: Size = 0,  // of the bytes up to the last Ctrl-C, or 0 if there's none
   aside: Deque<u8> = Deque(),  // what came before the question that's open
-  parser: tui.InputParser = tui.InputParser(read_size),  // only to tell where a marked paste ends
+  parser: tui.InputParser = tui.InputParser(read_size),  // only to tell where keys and pastes end
 }
 
+// The editor lays out its whole line after each key, so a long run of text is marked as a paste.
 fn Keys.add(edit self, bytes: [u8]) {
-  for byte in bytes {
-    @bytes.push_back(byte)
-    if byte == ctrl_c and not @is_in_marked_paste() { @size_through_ctrl_c = @bytes.size }
-    @parser.push([byte])
-    while @parser.next() is not none {}
+  var rest = bytes
+  while rest is [first, ..] {
+    text = rest[..if @is_between_keys() { text_size(rest) } else { 0 }]
+    if text.size >= burst_size {
+      for byte in concat([paste_start, text, paste_end]) { @bytes.push_back(byte) }
+      rest = rest[text.size..]
+    } else {
+      @add_byte(first)
+      rest = rest[1..]
+    }
   }
+}
+
+// Returns the size of the whole characters that come before the first control key.
+fn text_size(bytes: [u8]) -> Size {
+  bytes[..bytes.find_in(control_keys) else bytes.size].trim_partial_char().size
+}
+
+fn Keys.add_byte(edit self, byte: u8) {
+  @bytes.push_back(byte)
+  if byte == ctrl_c and not @is_in_marked_paste() { @size_through_ctrl_c = @bytes.size }
+  @parser.push([byte])
+  while @parser.next() is not none {}
+}
+
+fn Keys.is_between_keys(self) -> Bool {
+  not @is_in_marked_paste() and @parser.next_timeout() is none
 }
 
 fn Keys.is_in_marked_paste(self) -> Bool { @parser.bytes_to_end_paste() is not none }
@@ -109,12 +132,18 @@ fn Keys.bring_back(edit self, is_interrupted: Bool) {
 // The keys have to be raw. Otherwise a Ctrl-C could empty the terminal just as it's read, and the
 // read would block until the next Enter.
 pub fn catch_up(expects_more: Bool = false) {
-  var is_pasting = expects_more
+  Waiting.add(read_on([], expects_more))
+  while Waiting.is_in_marked_paste() and read_within(forever) is some(bytes) {
+    Waiting.add(read_on(bytes))
+  }
+}
+
+// Returns these bytes, and those that come behind them.
+fn read_on(take bytes: List<u8>, expects_more: Bool = false) -> List<u8> {
   loop {
-    wait = if Waiting.is_in_marked_paste() { forever } else if is_pasting { pause } else { 0s }
-    bytes = read_within(wait) else return
-    Waiting.add(bytes)
-    if bytes.size >= burst_size { is_pasting = true }
+    is_pasting = bytes.size >= burst_size and not bytes.trim_end().ends_with(paste_end)
+    more = read_within(if expects_more or is_pasting { pause } else { 0s }) else return bytes
+    bytes.append(more)
   }
 }
 
@@ -136,7 +165,7 @@ pub WaitingFirst is ScreenIo {
     if not waiting.is_empty() { return :bytes(waiting) }
     arrival = ScreenIo.read(read_size)
     :bytes(bytes) = arrival else return arrival
-    Waiting.add(bytes)
+    Waiting.add(read_on(bytes))
     :bytes(Waiting.take_first(max_bytes))
   }
 }
