@@ -1,6 +1,6 @@
 #!/usr/bin/env python3
 """Pastes without marks at a real pseudo-terminal, at a waiting prompt and during a command."""
-import signal, sys, time
+import os, signal, subprocess, sys, time
 
 sys.dont_write_bytecode = True
 from pty_session import *
@@ -60,3 +60,29 @@ press(terminal, unmarked(ones(200, 200)), "a mask of 200 by 200 pixels", PROMPT)
 assert time.monotonic() - began < 2, time.monotonic() - began
 press(terminal, "\x1b[A\r", "a mask of 200 by 200 pixels", PROMPT)
 leave(pid, terminal)
+
+# A long line runs whole or is refused, and at a waiting prompt it always runs.
+TOO_LONG = "the line is too long"
+pid, terminal = start_busy()
+seen = press(terminal, unmarked(ones(46, 100), "show 0,0,1,1"), "0  00000000", PROMPT)
+if b"a mask of 46 by 100 pixels" not in seen:
+    assert TOO_LONG.encode() in seen, seen[-1000:]
+    press(terminal, "\x1b[A\x1b[A\r", TOO_LONG, PROMPT)  # Recalling it doesn't get it through.
+    press(terminal, "mask m\r", "there's no mask named `m`", PROMPT)
+for keys in [unmarked(ones(46, 100)), paste(ones(46, 100), "")]:
+    press(terminal, keys, "a mask of 46 by 100 pixels", PROMPT)
+leave(pid, terminal)
+
+# Without the editor, the terminal always cuts it. A pipe doesn't.
+MASKS = [ones(46, 100), ones(64, 64), "mask k 01/10"]
+for launch in ['TERM=dumb "$0"', 'set -o pipefail; "$0" | cat']:
+    pid, terminal = spawn("bash", "-c", launch, os.environ["PROGRAM"])
+    seen = press(terminal, unmarked(*MASKS), "a mask of 2 by 2 pixels")
+    assert seen.count(b"a mask of") == 1, seen[-1000:]
+    assert f"line 1: {TOO_LONG}".encode() in seen and f"line 2: {TOO_LONG}".encode() in seen
+    press(terminal, "quit\r")
+    assert exit_code(pid) == 1
+
+run = subprocess.run([os.environ["PROGRAM"]], input="\n".join(MASKS), capture_output=True, text=True)
+sizes = ["46 by 100", "64 by 64", "2 by 2"]
+assert (run.returncode, run.stdout) == (0, "".join(f"a mask of {size} pixels\n" for size in sizes))
