@@ -15,7 +15,7 @@ const burst_size = 64
 const pause = 100ms
 
 // Enter sends a CR, which a terminal turns into an LF unless the keys are raw.
-pub const line_ends = ascii_set("\r\n")
+const line_ends = ascii_set("\r\n")
 
 // It's a port because the editor reads in a task of its own.
 pub shared port Waiting = Keys {
@@ -83,6 +83,9 @@ fn Keys.drop_through_ctrl_c(edit self) -> Bool { not @take_first(@size_through_c
 
 fn Keys.clear(edit self) { self = Keys {} }
 
+// Whether a line from `first_line` has its end.
+pub fn is_finished(line: Str) -> Bool { line.find_in(line_ends) is not none }
+
 // It includes the line's end if that has arrived, and leaves out a paste's marks.
 fn Keys.first_line(self) -> Text {
   @first_line_with_marks().utf8_lossy().replace(paste_start, "").replace(paste_end, "")
@@ -126,14 +129,14 @@ fn Keys.bring_back(edit self, is_interrupted: Bool) {
   @bytes = earlier
 }
 
-// Adds the keys that have arrived, and the rest of any paste that they begin. If it `expects_more`,
-// it waits for a pause in any case.
+// Adds the keys that have arrived, and if they're a paste, those that come until it pauses. If it
+// `expects_more`, it waits for a pause in any case, and for the end of a marked paste.
 //
 // The keys have to be raw. Otherwise a Ctrl-C could empty the terminal just as it's read, and the
 // read would block until the next Enter.
 pub fn catch_up(expects_more: Bool = false) {
   Waiting.add(read_on([], expects_more))
-  while Waiting.is_in_marked_paste() and read_within(forever) is some(bytes) {
+  while expects_more and Waiting.is_in_marked_paste() and read_within(forever) is some(bytes) {
     Waiting.add(read_on(bytes))
   }
 }

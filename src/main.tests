@@ -1052,6 +1052,16 @@ test "an unfinished line waits for the prompt, unless it's next and begins an an
   })
 }
 
+test "half of a marked paste holds up the question, and no other line" with scenarios {
+  with_tool(() => {
+    app = start_with_count()
+    press(app, "show\rblit invert all all\r\u{1b}[200~y", "{counted}blitter> blit invert all all")
+    _ = tasks.sleep(10s)
+    press(app, "es please\rfill all 7\u{1b}[201~\r", asking)
+    press(app, "n\r", "unknown command `yes`: try `help`\nfilled 0,0,4,2\nblitter>")
+  })
+}
+
 test "Ctrl-C drops all that was entered before it and hasn't begun, and nothing after it" (
   seed: u32,
 ) with scenarios {

@@ -142,7 +142,7 @@ pub fn User.confirm(edit self, question: Str) -> Bool {
   if not @is_interactive() { return @confirm_by_next_line(question) }
 
   // With no answer yet, the rest of a paste gets time to arrive, and a held Enter to be let go.
-  @catch_up(expects_more: not is_pasted_answer(@unread.first() else Waiting.first_line()))
+  @catch_up(expects_more: not @has_answer())
   if @has_interrupted() {
     @unread.clear()
     return false
@@ -158,22 +158,24 @@ pub fn User.confirm(edit self, question: Str) -> Bool {
 
 fn is_pasted_answer(line: Str) -> Bool { not line.is_blank() and parse_answer(line) is not none }
 
+// Whole lines that have already arrived count as the rest of the paste.
+fn User.has_answer(self) -> Bool {
+  if @unread.first() is some(line) { return is_pasted_answer(line) }
+  waiting = Waiting.first_line()
+  keyboard.is_finished(waiting) and is_pasted_answer(waiting)
+}
+
+fn could_become_answer(line: Str) -> Bool {
+  not keyboard.is_finished(line)
+    and ["yes", "no"].any(answer => answer.starts_with(line.trim().lower_ascii()))
+}
+
 fn User.confirm_by_keys(edit self, question: Str) -> Bool {
-  takes_first_line = @is_for_question(Waiting.first_line())
+  takes_first_line = @has_answer() or could_become_answer(Waiting.first_line())
   reply = line_editor.ask("{question} [y/N] ", takes_first_line, validate_answer)
   if reply is :interrupted { @unread.clear() }
   @catch_up()  // A Ctrl-C right behind the answer stops the blit's dump.
   reply is :text(line) and parse_answer(line) == true
-}
-
-// Whole lines that have already arrived count as the rest of the paste, so only the very next one
-// can answer. An unfinished line goes to the question if it could still become an answer.
-fn User.is_for_question(self, waiting: Str) -> Bool {
-  if waiting.find_in(keyboard.line_ends) is not none {
-    return @unread.is_empty() and is_pasted_answer(waiting)
-  }
-
-  ["yes", "no"].any(answer => answer.starts_with(waiting.trim().lower_ascii()))
 }
 
 fn validate_answer(before_cursor: Str, after_cursor: Str) -> term_ui.Validation {
