@@ -8,6 +8,8 @@ from pty_session import *
 FRESH = ["screen 64 8 4", "mask m 1"]
 MARKER = "nothing is left after clipping"
 DUMP_ALL = ["show 0,0,0,0", "show", "mask m", "clip", "show 0,0,0,0"]
+LIMIT = 4094
+TOO_LONG = b"the line is too long"
 
 
 def any_line(rng, size):
@@ -55,11 +57,59 @@ def paste_at_the_prompt(pid, terminal, rng):
     assert processor_seconds(pid) - before < 1 + len(keys) / 200_000
 
 
+def any_size(rng):
+    return rng.choice([500, rng.randint(LIMIT - 2, LIMIT + 3), rng.randint(LIMIT, 3 * LIMIT), 40_000])
+
+
+def paste_during_a_command(terminal, rng):
+    """A line runs whole or is refused, and the lines around it run either way."""
+    before, line = rng.choice([[], [], [""], ["fill all 3"]]), any_line(rng, any_size(rng))
+    after = rng.choice([[], ["fill 1,1,1,1 9"]])
+    lines = before + [line] + after
+    keys = rng.choice([unmarked(*lines), unmarked(*lines), paste(*lines, ""), paste(*lines)])
+
+    # The dump waits for the terminal to be read, so it ends at any point of the paste.
+    press(terminal, paste("screen 256 128 32", "show", *FRESH), "00000000")
+    at = rng.choice([len(keys), len(keys) - 1, rng.randrange(len(keys))])
+    seen = press(terminal, keys[:at], PROMPT) + press(terminal, keys[at:])
+    seen += press(terminal, paste(*DUMP_ALL), MARKER, MARKER, PROMPT)
+    if TOO_LONG in seen:
+        assert max(map(len, keys.encode().split(b"\r"))) > LIMIT
+        lines = before + after
+    assert between_markers(seen) == state_after(lines), line[:20]
+
+
+def paste_without_the_editor(launch, rng):
+    """Just the lines that are over the limit are refused, and one of those never answers."""
+    pid, terminal = spawn("bash", "-c", f"stty -echo; echo ready; {launch}", os.environ["PROGRAM"])
+    press(terminal, "", "ready")  # An echo could land in the middle of a dump.
+    seen = press(terminal, unmarked("\ufeff#" + " " * LIMIT, *FRESH), "a mask of")
+    assert TOO_LONG in seen
+
+    lines = []
+    for _ in range(30):
+        line = any_line(rng, any_size(rng))
+        seen = press(terminal, unmarked(line, *DUMP_ALL), MARKER, MARKER)
+        assert (TOO_LONG in seen) == (len(line.encode()) > LIMIT)
+        lines += [] if TOO_LONG in seen else [line]
+        assert between_markers(seen) == state_after(lines), line[:20]
+
+    keys = unmarked("clip off", "fill all 0", "blit set all all", "y" + " " * LIMIT + "et", "show")
+    press(terminal, keys, "skipped", TOO_LONG.decode(), "7  0 0 0")
+    press(terminal, "quit\r")
+    assert exit_code(pid) == 1
+
+
 signal.alarm(300)
 
 rng = random.Random(0)
 pid, terminal = start()
 for _ in range(20):
     paste_at_the_prompt(pid, terminal, rng)
+for _ in range(50):
+    paste_during_a_command(terminal, rng)
 press(terminal, "quit\r")
 assert exit_code(pid) == 0
+
+for launch in ['TERM=dumb "$0"', 'set -o pipefail; "$0" | cat']:
+    paste_without_the_editor(launch, rng)
