@@ -17,7 +17,7 @@ None.
 11. `fill exposed` changes no pixel outside the boxes that the last blit exposed.
 12. Each pixel that `fill exposed` fills gets the value that `fill all` would put there.
 13. In the line editor, Ctrl-C at any time after Enter drops every pasted line that hasn't begun.
-14. No line that I enter is dropped, unless I interrupt or end the session.
+14. A line that I enter runs whole or is refused with a mistake. None is cut short, and none is dropped unless I interrupt or end the session.
 
 ## Other rules that a user would notice
 - `invert` flips the destination and ignores the source's pixels. `copy-inverted` writes the flipped source.
@@ -52,6 +52,7 @@ None.
 - Keys that have already arrived behind `quit` or Ctrl-D are dropped, and don't reach the shell.
 - In the line editor, mistakes don't affect the exit code.
 - There's no line editor while the output is redirected, as in `| tee log`, or on a terminal that can't move its cursor (TERM=dumb). Lines are then read like a script, and the question still shows on the terminal. If the mistakes are redirected too, as in `> log 2>&1`, the question goes with the output instead.
+- In the line editor, a line that may have been cut shows `�cut�` at that place. Any line with that sign in it is refused as too long, so recalling it doesn't get it through. A line that's too long never answers a question.
 - Ctrl-D needn't count while a command is at work.
 - A paste is taken as the terminal sends it, so a byte-order mark or doubled line ends aren't repaired. Such a script can be piped.
 - Nothing is saved, so history lasts for one session.

@@ -42,6 +42,11 @@ When its input and output are both a terminal, Tab completes commands, operation
 
 You can also pipe in a script. A line that starts with `#` is a comment, and the line after a whole-screen blit answers its question with `y` or `n`. A mistake is reported with its line number, the script goes on, and the exit code is 1.
 
+## Pasting
+A paste that your terminal doesn't mark, or that you make while a command is at work, can't be told from typing. That gives it two limits:
+- **Only whole lines that have already arrived when the question is asked count as the rest of a paste.** They run after your answer, unless the very next one is the answer. Whatever arrives later is taken as typed at the question, so on a link that stalls for over 0.1 s, wait for the prompt and use a terminal that marks pastes.
+- **A terminal cuts a line of over 4,094 bytes, unless the editor's prompt is waiting for it.** Such a line is refused as too long if it may have been cut, and that's always so on a terminal with no editor (TERM=dumb, or the output redirected). Don't shorten one with Backspace as it's pasted, since that hides the cut. Lines that are piped in, or pasted at a waiting prompt, have no limit.
+
 ## Drawing through a clip
 A clip is the visible part of a window that lies under others. It starts from its first rectangle, adds or removes each further one from left to right, and keeps what's on the screen. Fills and blits then draw only inside it, until `clip off` or `screen` removes it. It doesn't move a pattern or a mask, or limit what a blit reads or what `show` shows.
 

@@ -10,6 +10,12 @@ const read_size = 65536
 const paste_start = "\u{1b}[200~"
 const paste_end = "\u{1b}[201~"
 
+// Unless the keys are raw, a terminal keeps only this many bytes of a line, and then its end.
+pub const full_line_size = 4095
+
+// This stands where text may be missing, so it stays with a line that's edited or recalled.
+pub const cut_sign = "\u{fffd}cut\u{fffd}"
+
 // Nobody types this many bytes at once, so they're a paste. It's taken to be over at a pause.
 const burst_size = 64
 const pause = 100ms
@@ -27,6 +33,8 @@ pub shared port Waiting = Keys {
   first_line,
   set_aside,
   bring_back,
+  expect_cut,
+  sign_any_cut,
 }
 
 default Waiting = Keys {}
@@ -35,6 +43,7 @@ type Keys {
   bytes: Deque<u8> = Deque(),
   size_through_ctrl_c: Size = 0,  // of the bytes up to the last Ctrl-C, or 0 if there's none
   aside: Deque<u8> = Deque(),  // what came before the question that's open
+  may_be_cut: Bool = false,  // whether the keys have been anything but raw since the last read
   parser: tui.InputParser = tui.InputParser(read_size),  // only to tell where keys and pastes end
 }
 
@@ -81,10 +90,24 @@ fn Keys.take_first(edit self, max_bytes: Size) -> List<u8> {
 // Drops the last Ctrl-C and the keys before it, and returns whether there was one.
 fn Keys.drop_through_ctrl_c(edit self) -> Bool { not @take_first(@size_through_ctrl_c).is_empty() }
 
-fn Keys.clear(edit self) { self = Keys {} }
+fn Keys.clear(edit self) { self = Keys { may_be_cut: @may_be_cut } }
 
-// Whether a line from `first_line` has its end.
-pub fn is_finished(line: Str) -> Bool { line.find_in(line_ends) is not none }
+fn Keys.expect_cut(edit self) { @may_be_cut = true }
+
+// A terminal only cuts a line that fills it, so that line is all that the next read starts with.
+fn Keys.sign_any_cut(edit self, take bytes: List<u8>) -> List<u8> {
+  if replace(edit @may_be_cut, false)
+      and bytes.size >= full_line_size
+      and not is_finished(bytes[..full_line_size]) {
+    // The end of a marked paste may have been lost, and without one the editor would wait forever.
+    bytes.replace_range(full_line_size, full_line_size, concat([paste_end, cut_sign]))
+  }
+
+  bytes
+}
+
+// Whether a line has its end.
+pub fn is_finished(line: [u8]) -> Bool { line.find_in(line_ends) is not none }
 
 // It includes the line's end if that has arrived, and leaves out a paste's marks.
 fn Keys.first_line(self) -> Text {
@@ -135,14 +158,15 @@ fn Keys.bring_back(edit self, is_interrupted: Bool) {
 // The keys have to be raw. Otherwise a Ctrl-C could empty the terminal just as it's read, and the
 // read would block until the next Enter.
 pub fn catch_up(expects_more: Bool = false) {
-  Waiting.add(read_on([], expects_more))
+  Waiting.add(read_on(read_within(0s) else [], expects_more))
   while expects_more and Waiting.is_in_marked_paste() and read_within(forever) is some(bytes) {
     Waiting.add(read_on(bytes))
   }
 }
 
-// Returns these bytes, and those that come behind them.
-fn read_on(take bytes: List<u8>, expects_more: Bool = false) -> List<u8> {
+// Returns the bytes of one read, and those that come behind them.
+fn read_on(take first: List<u8>, expects_more: Bool = false) -> List<u8> {
+  var bytes = Waiting.sign_any_cut(first)
   loop {
     is_pasting = bytes.size >= burst_size and not bytes.trim_end().ends_with(paste_end)
     more = read_within(if expects_more or is_pasting { pause } else { 0s }) else return bytes
@@ -161,7 +185,14 @@ fn read_within(wait: Duration) -> List<u8>? {
 pub data WaitingFirst {}
 
 pub WaitingFirst is ScreenIo {
-  forward size, palette, is_full_screen, hold, release, draw, write, wait_for_resize, suspend
+  forward size, palette, is_full_screen, hold, release, draw, write, wait_for_resize
+
+  fn suspend(self) -> ScreenIo.suspend {
+    outcome = ScreenIo.suspend()
+    Waiting.expect_cut()
+    catch_up()
+    outcome
+  }
 
   fn read(self, max_bytes: Size) -> ScreenIo.read {
     waiting = Waiting.take_first(max_bytes)

@@ -98,5 +98,6 @@ unique type RawKeys { previous: InputMode } cleanup Terminal.set_input_mode(prev
 // It's none if the terminal has gone, which the prompt then reports.
 fn hold_raw_keys() -> RawKeys? {
   :done(previous) = Terminal.set_input_mode(:raw) else return none
+  if previous is not :raw { Waiting.expect_cut() }
   RawKeys { previous }
 }

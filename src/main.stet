@@ -42,7 +42,7 @@ fn run_session(take user: User) -> u8 {
 
   while not bench.has_quit {
     line = user.next_command(typed => completion.complete(typed, bench.mask_names())) else break
-    bench.run(line, edit user) catch Mistake(mistake) {
+    bench.run(line.text(), edit user) catch Mistake(mistake) {
       message = printf.replace_control_chars(mistake.message)  // It may quote what was typed.
       if user.is_interactive() {
         io.print_error(message)

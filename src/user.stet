@@ -8,13 +8,27 @@ import ./command { Mistake }
 import ./keyboard { Waiting }
 import ./line_editor { LineEditor }
 
-type Source = editor(LineEditor) | plain(io.Reader)
+type Source = editor(LineEditor) | plain(reader: io.Reader, is_terminal: Bool)
 
-pub type User { source: Source, unread: Deque<Text> = Deque(), pub readonly line_number: Int = 0 }
+// What's left of a line that a terminal may have cut isn't kept, so it can't run or answer.
+pub type Line = whole(Text) | too_long
+
+pub fn Line.text(self) -> Str {
+  :whole(text) = self else fail Mistake {
+    message: "the line is too long for the terminal, which may have cut it short: try piping it in",
+  }
+
+  text
+}
+
+pub type User { source: Source, unread: Deque<Line> = Deque(), pub readonly line_number: Int = 0 }
 
 // With the editor, Ctrl-C is caught for the whole session. Without it, Ctrl-C ends the program.
 pub fn with_user<E>(session: fn(take User) -> u8 fails E) -> u8 {
-  if not can_edit() { return session(User { source: :plain(io.stdin()) }) }
+  if not can_edit() {
+    return session(User { source: :plain(io.stdin(), Terminal.is_terminal(:input)) })
+  }
+
   sockets.receive_signals([:int], interrupts => session(User {
     source: :editor(LineEditor(interrupts)),
   }))
@@ -33,12 +47,12 @@ pub fn User.is_interactive(self) -> Bool { @source is :editor(_) }
 pub fn User.has_interrupted(edit self) -> Bool {
   match edit @source {
     :editor(editor) => editor.is_interrupted()
-    :plain(_) => false
+    :plain(_, _) => false
   }
 }
 
 // Returns none when the input has ended. `complete` is called at each Tab.
-pub fn User.next_command(edit self, complete: fn(Str) -> Completions) -> Text? {
+pub fn User.next_command(edit self, complete: fn(Str) -> Completions) -> Line? {
   // Ctrl-C drops the pasted lines that haven't run, and otherwise they run in turn.
   claim before User.next_line(user, _) {
     if last User.has_interrupted returned true {
@@ -59,30 +73,48 @@ fn User.catch_up(edit self, expects_more: Bool = false) {
   if edit @source is :editor(editor) { editor.catch_up(expects_more) }
 }
 
-fn User.next_line(edit self, complete: fn(Str) -> Completions = term_ui.no_completions) -> Text? {
+fn User.next_line(edit self, complete: fn(Str) -> Completions = term_ui.no_completions) -> Line? {
   claim if (old @unread).first() is some(line) { succeeds and result == line }
 
   while @unread.is_empty() {
     invariant (old @unread).is_empty() or @unread == old @unread
 
-    // A paste can put several lines in one entry, and may end with the end of its last.
-    entry = try @read_entry(complete)
-    for line in entry.trim_suffix("\n").split('\n') { @unread.push_back(line) }
+    for line in take try @read_lines(complete) { @unread.push_back(line) }
   }
 
   @line_number += 1
   @unread.pop_front()
 }
 
-fn User.read_entry(edit self, complete: fn(Str) -> Completions) -> Text? {
+fn User.read_lines(edit self, complete: fn(Str) -> Completions) -> List<Line>? {
   match edit @source {
-    :plain(reader) => (try reader.read_line()).utf8_lossy()
+    :plain(reader, is_terminal) => [try read_plain_line(edit reader, is_terminal)]
     :editor(editor) => match editor.read_entry(complete) {
-      :text(entry) => entry
-      :interrupted => ""
+      :text(entry) => split_entry(entry)
+      :interrupted => []
       :eof => none
     }
   }
+}
+
+fn read_plain_line(edit reader: io.Reader, is_terminal: Bool) -> Line? {
+  start = reader.position()
+  bytes = try reader.read_line()
+
+  // The line comes without its end or a byte-order mark, but the mark took room in the terminal.
+  size = max(bytes.size, reader.position() - start - 1)
+  if is_terminal and size >= keyboard.full_line_size {
+    :too_long
+  } else {
+    :whole(bytes.utf8_lossy())
+  }
+}
+
+// A paste can put several lines in one entry, and may end with the end of its last.
+fn split_entry(entry: Str) -> List<Line> {
+  entry.trim_suffix("\n").split('\n').map(text => {
+    if text.contains(keyboard.cut_sign) { Line.too_long } else { Line.whole(text) }
+  })
 }
 
 spec fn is_yes(line: Str) -> Bool { line.trim().lower_ascii() is "y" | "yes" }
@@ -90,7 +122,7 @@ spec fn is_no(line: Str) -> Bool { line.trim().lower_ascii() is "n" | "no" | "" 
 
 // Unlike a script's blank line, a pasted one isn't an answer.
 spec fn User.has_pasted_answer(self) -> Bool {
-  @unread.first() is some(line) and line.trim().lower_ascii() is "y" | "yes" | "n" | "no"
+  @unread.first() is some(:whole(line)) and line.trim().lower_ascii() is "y" | "yes" | "n" | "no"
 }
 
 pub fn User.confirm(edit self, question: Str) -> Bool {
@@ -99,7 +131,7 @@ pub fn User.confirm(edit self, question: Str) -> Bool {
   claim if succeeds {
     result
       == ((last prompt.Input.read returned :text(typed) and is_yes(typed))
-        or (last User.next_line returned some(line) and is_yes(line)))
+        or (last User.next_line returned some(:whole(line)) and is_yes(line)))
   }
 
   // A Ctrl-C that came before the question drops the rest of the paste, and any answer in it.
@@ -114,7 +146,10 @@ pub fn User.confirm(edit self, question: Str) -> Bool {
       or User.has_interrupted returned true
   }
 
-  claim if last User.next_line returned some(line) { succeeds == (is_yes(line) or is_no(line)) }
+  claim if last User.next_line returned some(line) {
+    succeeds == (line is :whole(text) and (is_yes(text) or is_no(text)))
+  }
+
   claim if fails Mistake { .. } { User.next_line called }
   claim User.next_line.calls.size <= 1
 
@@ -148,9 +183,9 @@ pub fn User.confirm(edit self, question: Str) -> Bool {
     return false
   }
 
-  if @unread.first() is some(line) and is_pasted_answer(line) {
+  if @unread.first() is some(:whole(line)) and is_pasted_answer(line) {
     Console.print("{question} [y/N] {line.trim()}")
-    return @next_line() is some(answer) and parse_answer(answer) == true
+    return @next_line() is some(:whole(answer)) and parse_answer(answer) == true
   }
 
   @confirm_by_keys(question)
@@ -160,7 +195,7 @@ fn is_pasted_answer(line: Str) -> Bool { not line.is_blank() and parse_answer(li
 
 // Whole lines that have already arrived count as the rest of the paste.
 fn User.has_answer(self) -> Bool {
-  if @unread.first() is some(line) { return is_pasted_answer(line) }
+  if @unread.first() is some(line) { return line is :whole(text) and is_pasted_answer(text) }
   waiting = Waiting.first_line()
   keyboard.is_finished(waiting) and is_pasted_answer(waiting)
 }
@@ -187,11 +222,10 @@ fn User.confirm_by_next_line(edit self, question: Str) -> Bool {
   print_question("{question} [y/N]")
   unanswered = Mistake { message: "skipped, since the next line has to answer y or n" }
   line = @next_line() else fail unanswered
-  parse_answer(line) else {
-    @unread.push_front(line)
-    @line_number -= 1
-    fail unanswered
-  }
+  if line is :whole(text) and parse_answer(text) is some(answer) { return answer }
+  @unread.push_front(line)
+  @line_number -= 1
+  fail unanswered
 }
 
 fn parse_answer(line: Str) -> Bool? {

@@ -73,6 +73,15 @@ for keys in [unmarked(ones(46, 100)), paste(ones(46, 100), "")]:
     press(terminal, keys, "a mask of 46 by 100 pixels", PROMPT)
 leave(pid, terminal)
 
+# The terminal also cuts what's pasted while the program is suspended.
+pid, terminal = spawn("bash", "-mc", '"$0"; echo stopped; sleep 2; fg', os.environ["PROGRAM"])
+press(terminal, "", PROMPT)
+press(terminal, "\x1a", "stopped")
+seen = press(terminal, unmarked(ones(46, 100), "mask k 01/10"), "a mask of 2 by 2 pixels", PROMPT)
+assert TOO_LONG.encode() in seen or b"a mask of 46 by 100 pixels" in seen, seen[-1000:]
+press(terminal, unmarked(ones(46, 100)), "a mask of 46 by 100 pixels", PROMPT)
+leave(pid, terminal)
+
 # Without the editor, the terminal always cuts it. A pipe doesn't.
 MASKS = [ones(46, 100), ones(64, 64), "mask k 01/10"]
 for launch in ['TERM=dumb "$0"', 'set -o pipefail; "$0" | cat']:
