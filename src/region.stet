@@ -3,6 +3,8 @@
 import ./geometry { Coordinate, Length, Rect }
 import ./runs { Change, Run }
 
+part draft
+
 type Band { top: Length, bottom: Length, row: List<Run> }
 
 spec fn Band.has(self, x: Int, y: Int) -> Bool { @top <= y < @bottom and runs.has(@row, x) }
@@ -47,14 +49,13 @@ pub fn Region.new(terms: [Term], width: Length, height: Length) -> Region {
     result.has(x, y) == (0 <= x < width and 0 <= y < height and is_left_in(terms, x, y))
   }
 
-  screen = Rect { x: 0, y: 0, width, height }
-  var region = Region {}
+  var draft = Draft {}
   for term in terms {
     part = term.area.clipped(width, height) else continue
-    region = region.combine(term.change, Region.of(part), screen)
+    draft.apply(term.change, part)
   }
 
-  region
+  draft.into_region()
 }
 
 pub fn Region.empty() -> Region { Region {} }

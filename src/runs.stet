@@ -61,6 +61,31 @@ pub fn combine(
   row
 }
 
+// Adds or removes one run, and looks only at those that it overlaps or touches.
+pub fn apply(edit row: List<Run>, change: Change, run: Run) {
+  proved require are_longest(row) and run.start < run.end
+  claim are_longest(row)
+  claim every x: Int {
+    has(row, x) == change.keeps(has(old row, x), run.start <= x < run.end)
+  }
+
+  from = row.partition_point(each => each.end < run.start)
+  to = row.partition_point(each => each.start <= run.end)
+  if from == to {
+    if change is :plus { row.insert(from, run) }
+    return
+  }
+
+  start = min(row[from].start, run.start)
+  end = max(row[to - 1].end, run.end)
+  row.replace_range(from, to, match change {
+    :plus => [Run { start, end }]
+    :minus => [Run { start, end: run.start }, Run { start: run.end, end }].filter(
+      each => each.start < each.end
+    )
+  })
+}
+
 // Returns whether the row has the pixel at `x`, and where that stops being so, up to `limit`.
 fn stretch_at(row: [Run], x: Int, limit: Int) -> (Bool, Int) {
   proved require are_longest(row) and x < limit

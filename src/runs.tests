@@ -31,3 +31,17 @@ test "every two rows of four pixels, however the second is moved and the result 
     }
   }
 }
+
+test "changing a row in place gives what combining it with that one run does" {
+  change = each(Change.all)
+  for n in 0..128 {
+    before = drawn(n.to_radix(2, 7).replace("0", "."))
+    for end in 1..=8 {
+      for start in 0..end {
+        var row = copy before
+        apply(edit row, change, Run { start, end })
+        expect row == combine(before, change, [Run { start, end }], 0, columns)
+      }
+    }
+  }
+}
