@@ -17,6 +17,16 @@ spec fn hold_every_row(bands: [Band]) -> Bool {
     }
 }
 
+proof fn holds_each_row(bands: [Band]) {
+  require hold_every_row(bands)
+  claim every y in 0..geometry.max_coordinate {
+    any band in bands { band.top <= y < band.bottom }
+  } by {
+    spec at = bands.partition_point(band => band.bottom <= y)
+    prove bands[at].top <= y < bands[at].bottom
+  }
+}
+
 spec fn Draft.has(self, x: Int, y: Int) -> Bool {
   any band in @bands { band.has(x, y) }
 }
@@ -29,11 +39,42 @@ fn Draft.apply(edit self, change: Change, box: Rect) {
 
   first = @split_at(box.y)
   end = @split_at(box.y + box.height)
-  for at in first..end {
-    runs.apply(edit @bands[at].row, change, Run { start: box.x, end: box.x + box.width })
+  run = Run { start: box.x, end: box.x + box.width }
+  spec split = @bands
+  prove every i, band in split {
+    if first <= i < end {
+      box.y <= band.top and band.bottom <= box.y + box.height
+    } else {
+      band.bottom <= box.y or box.y + box.height <= band.top
+    }
   }
 
-  for at in reverse first..=end { @join_at(at) }
+  for at in first..end {
+    invariant @bands.size == split.size and every i, band in @bands {
+      band.top == split[i].top and band.bottom == split[i].bottom and runs.are_longest(band.row)
+    }
+
+    invariant every i, band in @bands {
+      every x: Int {
+        runs.has(band.row, x)
+          == change.keeps(runs.has(split[i].row, x), first <= i < at and run.start <= x < run.end)
+      }
+    }
+
+    runs.apply(edit @bands[at].row, change, run)
+  }
+
+  proof holds_each_row(split)
+  prove every x: Int, y: Int {
+    @has(x, y) == change.keeps((old self).has(x, y), box.has(x, y))
+  }
+
+  spec changed = self
+  for at in reverse first..end + 1 {
+    invariant every x: Int, y: Int { @has(x, y) == changed.has(x, y) }
+
+    @join_at(at)
+  }
 }
 
 // Makes sure that no band has both row `y` and the one above, and returns how many are above it.
@@ -62,6 +103,13 @@ fn Draft.into_region(take self) -> Region {
   claim every x: Int, y: Int { result.has(x, y) == (old self).has(x, y) }
 
   var region = Region {}
-  for band in take @bands { region.add(band) }
+  for at, band in take @bands {
+    invariant every x: Int, y: Int {
+      region.has(x, y) == any i in 0..at { (old @bands)[i].has(x, y) }
+    }
+
+    region.add(band)
+  }
+
   region
 }

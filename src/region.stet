@@ -50,7 +50,11 @@ pub fn Region.new(terms: [Term], width: Length, height: Length) -> Region {
   }
 
   var draft = Draft {}
-  for term in terms {
+  for at, term in terms {
+    invariant every x: Int, y: Int {
+      draft.has(x, y) == (0 <= x < width and 0 <= y < height and is_left_in(terms[..at], x, y))
+    }
+
     part = term.area.clipped(width, height) else continue
     draft.apply(term.change, part)
   }

@@ -240,7 +240,8 @@ fn print_boxes(boxes: [Rect], edit user: User, describe: fn(Rect) -> Text) {
   print_until_interrupted(edit user, print => for box in boxes { print(describe(box)) })
 }
 
-fn print_until_interrupted(
+// It's inline so that the prover sees what each caller knows about its closure's values.
+inline fn print_until_interrupted(
   edit user: User,
   each_line: fn(fn(Str) fails Interrupted) fails Interrupted,
 ) {
