@@ -21,9 +21,6 @@ proof fn holds_each_row(bands: [Band]) {
   require hold_every_row(bands)
   claim every y in 0..geometry.max_coordinate {
     any band in bands { band.top <= y < band.bottom }
-  } by {
-    spec at = bands.partition_point(band => band.bottom <= y)
-    prove bands[at].top <= y < bands[at].bottom
   }
 }
 
@@ -69,12 +66,7 @@ fn Draft.apply(edit self, change: Change, box: Rect) {
     @has(x, y) == change.keeps((old self).has(x, y), box.has(x, y))
   }
 
-  spec changed = self
-  for at in reverse first..end + 1 {
-    invariant every x: Int, y: Int { @has(x, y) == changed.has(x, y) }
-
-    @join_at(at)
-  }
+  for at in reverse first..end + 1 { @join_at(at) }
 }
 
 // Makes sure that no band has both row `y` and the one above, and returns how many are above it.
