@@ -11,6 +11,7 @@ pub type LineEditor {
   input: prompt.Input,
   interrupts: read SignalQueue,
   has_seen_ctrl_c: Bool = false,
+  caught_up_at: MonotonicTime = MonotonicTime.distant_past(),
 }
 
 // `interrupts` has to catch :int for the whole session.
@@ -38,7 +39,12 @@ pub fn LineEditor.catch_up(edit self, expects_more: Bool = false) {
   if @is_interrupted() { return }
   keyboard.catch_up(expects_more)
   @has_seen_ctrl_c = Waiting.drop_through_ctrl_c()
+  @caught_up_at = Clock.monotonic()
 }
+
+// Changing the terminal's mode takes longer than a small command does, and meanwhile Ctrl-Z and
+// Ctrl-S are only keys.
+pub fn LineEditor.is_behind(self) -> Bool { Clock.monotonic() - @caught_up_at >= 1ms }
 
 // A signal ends the input, and then the program.
 pub fn LineEditor.read_entry(edit self, complete: fn(Str) -> Completions) -> LineResult {

@@ -64,7 +64,8 @@ pub fn User.next_command(edit self, complete: fn(Str) -> Completions) -> Line? {
 
   claim if succeeds { last User.next_line returned line and line == result }
 
-  if not @unread.is_empty() { @catch_up() }  // Otherwise the prompt does.
+  // With no lines to run, the prompt catches up.
+  if not @unread.is_empty() and @source is :editor(editor) and editor.is_behind() { @catch_up() }
   if @has_interrupted() { @unread.clear() }
   @next_line(complete)
 }
