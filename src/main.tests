@@ -919,6 +919,18 @@ test "Ctrl-C at the question drops the rest of the paste, and a no lets it run" 
   })
 }
 
+test "Ctrl-C before the question skips the blit, whatever comes after it" with scenarios {
+  with_tool(() => {
+    app = start_with_count()
+    app.type_text("blit invert all all\r")
+    while not visible_text(app).ends_with("all all") { _ = tasks.sleep(1ms) }
+    _ = tasks.sleep(50ms)  // The question comes after a pause of 100 ms.
+    press(app, "\u{3}y\r", "unknown command `y`: try `help`\nblitter>")
+    expect visible_text(app).contains("all all\nskipped\n\ninterrupted\n")
+    press(app, "show\r", "{counted}blitter>")
+  })
+}
+
 test "Ctrl-C right behind a yes keeps the blit, and drops its dump and the paste" with scenarios {
   lines = ["blit invert all all", "fill all 7"]
   keys = each(paste(lines), unmarked(lines))
