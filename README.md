@@ -45,7 +45,7 @@ You can also pipe in a script. A line that starts with `#` is a comment, and the
 ## Pasting
 A paste that your terminal doesn't mark, or that you make while a command is at work, can't be told from typing. That gives it two limits:
 - **Only whole lines that have already arrived when the question is asked count as the rest of a paste.** They run after your answer, unless the very next one is the answer. Whatever arrives later is taken as typed at the question, so on a link that stalls for over 0.1 s, wait for the prompt and use a terminal that marks pastes.
-- **A terminal cuts a line of over 4,094 bytes, unless the editor's prompt is waiting for it.** Such a line is refused as too long if it may have been cut, and that's always so on a terminal with no editor (TERM=dumb, or the output redirected). Don't shorten one with Backspace as it's pasted, since that hides the cut. Lines that are piped in, or pasted at a waiting prompt, have no limit.
+- **A Linux terminal may cut a line of over 4,094 bytes, unless the editor's prompt is waiting for it.** Such a line is refused as too long if it may have been cut, and that's always so on a terminal with no editor (TERM=dumb, or the output redirected). Don't shorten one with Backspace as it's pasted, since that hides the cut. Lines that are piped in, or pasted at a waiting prompt, have no limit.
 
 ## Drawing through a clip
 A clip is the visible part of a window that lies under others. It starts from its first rectangle, adds or removes each further one from left to right, and keeps what's on the screen. Fills and blits then draw only inside it, until `clip off` or `screen` removes it. It doesn't move a pattern or a mask, or limit what a blit reads or what `show` shows.
@@ -103,17 +103,17 @@ Clips:
 - Those exposed pixels are remembered until `screen`, or the next blit that isn't refused or skipped. `fill exposed` gives those inside the clip the values that `fill all` would, and changes no other pixel.
 
 The whole-screen question:
-- A blit that reaches the whole screen through the clip asks once, and no other command asks. It's applied after a yes, and otherwise nothing changes. So no blit changes every pixel without a yes.
-- `y` and `yes` mean yes, and nothing else does. In a script, the next line answers: `n`, `no` or a blank line means no, and anything else is no answer.
-- In a paste, the very next line answers if it's `y`, `yes`, `n` or `no`. Otherwise the question waits for the keyboard, and no later line of the paste answers it. Ctrl-C at the question drops the rest of the paste, and any other reply keeps it.
+- A blit that reaches the whole screen through the clip asks once, unless the workbench has already noticed a Ctrl-C, and no other command asks. It's applied after a yes, and otherwise nothing changes. So no blit changes every pixel without a yes.
+- `y` and `yes` mean yes, and nothing else does. In a script, the next line answers: `n`, `no` or a blank line means no, and anything else is no answer, including a line that was found to be too long.
+- In a marked paste, the very next line answers if it's `y`, `yes`, `n` or `no`. Otherwise the question waits for the keyboard, and no later line of the paste answers it. Ctrl-C at the question drops the rest of the paste, and any other reply keeps it.
 
 The session:
 - `screen` gives a framebuffer of zeros, of the size and depth that you asked for. Only `screen`, `fill` and `blit` change the screen.
 - Only defining a mask changes the masks, and it changes only the one that it names.
 - A well-formed command is refused just when it lacks its framebuffer or its mask, its value doesn't fit a pixel, or its question gets no answer. A refused line doesn't change the screen, the masks, the clip or the exposed pixels.
-- Ctrl-C during a dump or a list of boxes doesn't affect what the command changes. Once the workbench notices the press, the rest of a paste is dropped.
+- Ctrl-C during a dump or a list of boxes doesn't affect what the command changes. Once the workbench notices the press, the rest of a marked paste is dropped, and an answer in it doesn't count.
 
-The rules about a paste are proved only for one that the line editor takes whole. That needs a terminal that marks pastes, and a prompt that's waiting. Any other paste, such as one made while a command is at work, arrives as typed keys. Its lines after a whole-screen blit can then be lost, and a very long line can be cut short (see REVIEWS.md).
+The rules about a paste are proved only for the lines of one entry, which the line editor took whole. That needs a terminal that marks pastes, and a prompt that's waiting. Any other paste arrives as typed keys, and what happens to those is only tested.
 
 Start from `Workbench.run` in src/workbench.stet. Its claims rest on src/outcome.stet, src/blit.stet, src/pattern.stet and src/region.stet, which say what each command should do. Those about a blit's boxes are in src/plan.stet.
 
@@ -123,9 +123,10 @@ Start from `Workbench.run` in src/workbench.stet. Its claims rest on src/outcome
 - That a list of boxes is cut into bands and ordered just as described above, and how quickly it's worked out.
 - The values of `noise`, which are pinned at 1, 4 and 32 bits, and how scattered they are at 1 and 32 bits.
 - Reading lines, splitting a paste into them and running them in turn, the keys that answer the question at a terminal, line editing and completion.
-- Catching Ctrl-C so that it doesn't end the program, stopping a dump or a list promptly, and forgetting the presses before the next entry.
+- Keeping the keys that have arrived for their turn, choosing which of them go to the question, noticing that a line may have been cut, and how quickly a long one is read.
+- Noticing Ctrl-C at any time after Enter, catching it so that it doesn't end the program, stopping a dump or a list promptly, and forgetting the presses before the next entry.
 
-Random sessions, with clips and without, run through the real main, and their output is compared with that of a separate plain model (src/model.tests), which has every pattern but `noise`. So do random repaints, with other commands and clips since the scroll, and random pastes, with each kind of reply to the question. The scripts in test/ run the built program at the largest size, on long scripts, through clips of 200 rectangles, at a real terminal with its output redirected or not, and with Ctrl-C pressed at random moments.
+Random sessions, with clips and without, run through the real main, and their output is compared with that of a separate plain model (src/model.tests), which has every pattern but `noise`. So do random repaints, with other commands and clips since the scroll, and random pastes, marked or not, with each kind of reply to the question. The scripts in test/ run the built program at the largest size, on long scripts, through clips of 200 rectangles, setting clips of thousands, at a real terminal with its output redirected or not, with long lines pasted at the prompt and during a command, and with Ctrl-C pressed at random moments.
 
 ## What's checked at run time
 The program's own indexes and arithmetic are proved safe, apart from the count of input lines. Libraries keep their own checks, and nothing is proved about running out of memory.

@@ -1,5 +1,7 @@
 # Reviews
 
+The bugs and the slow clips below have since been fixed, and NOTES.md has the answers to the other questions.
+
 ## 2027-01-07, at e6f8782
 
 I ran 4,000 random scripts of 80 commands against a model of my own, at every depth, with masks, clips, repaints and coordinates at their limits. Every pixel, list of boxes and exit code agreed. I also tried odd numbers and bytes, CRLF, a script cut short or replaced while it ran, the program piped into itself, the largest screens and masks, and clips of up to 40,000 rectangles. At a real terminal I tried pastes, typing ahead, recall, Tab, Ctrl-C, Ctrl-Z and redirected output. I found nothing wrong with the drawing. The three bugs are all about pasting at a terminal.

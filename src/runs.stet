@@ -39,7 +39,7 @@ pub fn combine(
       == (columns.start <= x < columns.end and change.keeps(has(first, x), has(second, x - right)))
   }
 
-  // Most of a clip's rows are nowhere near the rectangle that's being added or removed.
+  // A large fill or blit takes most of a clip's rows as they are.
   if second.is_empty()
       and first is [leftmost, ..]
       and columns.start <= leftmost.start
