@@ -105,6 +105,21 @@ test "a mask stays at the destination's corner, even off the screen" with scenar
   })
 }
 
+test "a mask may be named after one of the workbench's words" with scenarios {
+  with_tool(() => {
+    result = piped([
+      "mask exposed 10/01",
+      "mask all 01/10",
+      "screen 3 2 4",
+      "blit set all 1,0 exposed",
+      "blit invert all 0,0 all",
+      "show",
+    ])
+    expect result.stdout.ends_with("   0 1 2\n0  0 0 0\n1  f 0 f\n")
+    expect result.exit_code == 0 and not result.stdout.contains(question)
+  })
+}
+
 const question = "This blit covers the whole screen. Apply it? [y/N]\n"
 const one_pixel = "1 by 1 pixels, 1 bit each\n"
 const unlit = "   0\n0  .\n"
@@ -152,6 +167,20 @@ test "a blank line is a no, and the next command runs" with scenarios {
   with_tool(() => {
     expect piped(["screen 4 2 4", "blit invert all all", "", "show"]) == CommandResult {
       stdout: "4 by 2 pixels, 4 bits each\n{question}skipped\n   0 1 2 3\n0  0 0 0 0\n1  0 0 0 0\n",
+    }
+  })
+}
+
+test "a script can have a byte-order mark, CRLF line ends and no end to its last line"
+    with scenarios {
+  lines = ["\u{feff}screen 2 1 4", "# note", "blit invert all all", "y", "bogus", "show"]
+  dump = "   0 1\n0  f f\n"
+  with_tool(() => {
+    expect run_command("", input: lines.join("\r\n")) == CommandResult {
+      exit_code: 1,
+      stdout: "2 by 1 pixels, 4 bits each\n{question}"
+        + "invert 0,0,2,1 to 0,0,2,1: top to bottom, left to right\n{dump}{dump}",
+      stderr: "line 5: unknown command `bogus`: try `help`\n",
     }
   })
 }
@@ -298,6 +327,21 @@ test "a fill lists the boxes of what it reached, and not those of the clip" with
   with_tool(() => {
     expect on_counted_screen([holed, "fill 0,0,2,4 0", "fill 2,1,2,2 0", "fill 6,0,1,1 0"]).stdout
       == holed_boxes + "filled 0,0,2,4\n{nothing_left}{nothing_left}"
+  })
+}
+
+test "a clip of the whole screen adds a blit's box, and changes nothing else" with scenarios {
+  (clip, listed, box) = each(
+    ("", "", ""),
+    ("clip all", "a clip of 1 box\n0,0,6,4\n", "box 1,1,2,1 to 0,0,2,1\n"),
+    ("clip all\nclip off", "a clip of 1 box\n0,0,6,4\nno clip\n", ""),
+  )
+  with_tool(() => {
+    expect piped(["screen 6 4 8", clip, "fill 1,1,9,2 5", "blit copy 1,1,2,1 0,0"])
+      == CommandResult {
+        stdout: "6 by 4 pixels, 8 bits each\n{listed}filled 1,1,5,2\n"
+          + "copy 1,1,2,1 to 0,0,2,1: top to bottom, left to right\n{box}   0  1\n0  05 05\n",
+      }
   })
 }
 
@@ -874,6 +918,32 @@ fn start_with_count() -> HostProcess {
 const asking = "This blit covers the whole screen. Apply it? [y/N]"
 const counted = "   0 1 2 3\n0  0 1 2 3\n1  4 5 6 7\n"
 const inverted = "   0 1 2 3\n0  f e d c\n1  b a 9 8\n"
+
+test "Ctrl-R finds an earlier command, and Enter runs it" with scenarios {
+  with_tool(() => {
+    app = start_with_count()
+    press(app, "fill all 7\r", "fill all 7\nfilled 0,0,4,2\nblitter>")
+    press(app, "\u{12}cou\r", "blitter> fill all count\nfilled 0,0,4,2\nblitter>")
+    press(app, "show\r", "{counted}blitter>")
+  })
+}
+
+test "a pasted answer counts again when its paste is recalled" with scenarios {
+  applied = "{asking} y\ninvert 0,0,4,2 to 0,0,4,2: top to bottom, left to right\n"
+  with_tool(() => {
+    app = start_with_count()
+    press(app, paste(["blit invert all all", "y"]), "{applied}{inverted}blitter>")
+    press(app, "\u{1b}[A\r", "{applied}{counted}blitter>")
+  })
+}
+
+test "a line that's joined on with Alt-Enter answers the question" with scenarios {
+  keys = ["blit invert all all", "n", "show"].join("\u{1b}\r")
+  with_tool(() => {
+    app = start_with_count()
+    press(app, "{keys}\r", "{asking} n\nskipped\n{counted}blitter>")
+  })
+}
 
 test "a pasted no answers the question" with scenarios {
   with_tool(() => {

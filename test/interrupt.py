@@ -31,11 +31,11 @@ for dump, pixels in [("show", "00000000"), ("mask m", "# # #"), ("show 0,0,20,10
     assert len(seen) < 150_000, len(seen)
     press(terminal, "show 0,0,1,1\r", "0  00000000\r\n", PROMPT)
 
-# A fill that has begun is finished.
+# A fill that has begun is finished, and with no clip it still says so.
 press(terminal, "screen 8192 8192 32\r", "bits each", PROMPT)
 press(terminal, "fill all count\r", "\r\n")
 wait_until_at_work(terminal)
-press(terminal, CTRL_C, "\ninterrupted\r\n", PROMPT)
+press(terminal, CTRL_C, "filled 0,0,8192,8192", "\ninterrupted\r\n", PROMPT)
 press(terminal, "show 8190,8191,2,1\r", "03fffffe 03ffffff", PROMPT)
 press(terminal, "\x04")
 assert exit_code(pid) == 0

@@ -54,3 +54,17 @@ for term in ["xterm", "dumb"]:
     session.press("y\n", "y")
     session.quit()
     assert open("log").read().endswith(DUMP), session.name
+
+# With the mistakes redirected too, the question goes with the output.
+typed = "screen 2 1 4\nblit invert all all\ny\nbogus\nquit\n"
+session = Session("> log 2>&1; echo exit $?")
+session.press(typed, "exit 1\r\n")
+assert session.seen.decode() == (typed + "exit 1\n").replace("\n", "\r\n"), session.seen
+assert open("log").read().splitlines() == [
+    "2 by 1 pixels, 4 bits each",
+    "This blit covers the whole screen. Apply it? [y/N]",
+    "invert 0,0,2,1 to 0,0,2,1: top to bottom, left to right",
+    "   0 1",
+    "0  f f",
+    "line 4: unknown command `bogus`: try `help`",
+]

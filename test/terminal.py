@@ -3,7 +3,7 @@
 import os, signal, sys
 
 sys.dont_write_bytecode = True
-from pty_session import exit_code, press, start
+from pty_session import exit_code, press, spawn, start
 
 signal.alarm(120)
 
@@ -29,3 +29,13 @@ press(terminal, "screen 2 1 4\r", "4 bits each", "blitter>")
 press(terminal, "blit set all all\r", "Apply it?")
 os.kill(pid, signal.SIGTERM)
 assert exit_code(pid) == -signal.SIGTERM
+
+# Lines that arrived behind `quit` neither run nor reach the shell.
+shell = '"$0"; echo "exit $?"; read line; echo "read <$line>"'
+pid, terminal = spawn("bash", "-c", shell, os.environ["PROGRAM"])
+press(terminal, "", "blitter>")
+press(terminal, "screen 2 1 4\r", "4 bits each", "blitter>")
+seen = press(terminal, "bogus\rquit\rfill all 7\r", "unknown command `bogus`", "exit 0")
+assert b"filled" not in seen
+press(terminal, "next\r", "read <next>")
+assert exit_code(pid) == 0
