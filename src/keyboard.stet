@@ -2,13 +2,10 @@
 // reads nothing past an Enter, so it couldn't say what's waiting behind one.
 import screen_io { ScreenIo }
 import tasks
-import extra/tui
+import ./pastes
 
 const ctrl_c = 3
-const control_keys = ascii_set_where(byte => byte < ' ' or byte == 0x7f)
 const read_size = 65536
-const paste_start = "\u{1b}[200~"
-const paste_end = "\u{1b}[201~"
 
 // Unless the keys are raw, a terminal keeps only this many bytes of a line, and then its end.
 pub const full_line_size = 4095
@@ -16,8 +13,7 @@ pub const full_line_size = 4095
 // This stands where text may be missing, so it stays with a line that's edited or recalled.
 pub const cut_sign = "\u{fffd}cut\u{fffd}"
 
-// Nobody types this many bytes at once, so they're a paste. It's taken to be over at a pause.
-const burst_size = 64
+// A paste is taken to be over when nothing has come for this long.
 const pause = 100ms
 
 // Enter sends a CR, which a terminal turns into an LF unless the keys are raw.
@@ -42,43 +38,19 @@ default Waiting = Keys {}
 type Keys {
   bytes: Deque<u8> = Deque(),
   size_through_ctrl_c: Size = 0,  // of the bytes up to the last Ctrl-C, or 0 if there's none
-  aside: Deque<u8> = Deque(),  // what came before the question that's open
-  may_be_cut: Bool = false,  // whether the keys have been anything but raw since the last read
-  parser: tui.InputParser = tui.InputParser(read_size),  // only to tell where keys and pastes end
+  aside: Deque<u8> = Deque(),     // what came before the question that's open
+  may_be_cut: Bool = false,       // whether the keys have been anything but raw since the last read
+  tracker: pastes.Tracker = pastes.Tracker(),
 }
 
-// The editor lays out its whole line after each key, so a long run of text is marked as a paste.
 fn Keys.add(edit self, bytes: [u8]) {
-  var rest = bytes
-  while rest is [first, ..] {
-    text = rest[..if @is_between_keys() { text_size(rest) } else { 0 }]
-    if text.size >= burst_size {
-      for byte in concat([paste_start, text, paste_end]) { @bytes.push_back(byte) }
-      rest = rest[text.size..]
-    } else {
-      @add_byte(first)
-      rest = rest[1..]
-    }
-  }
+  @tracker.mark_bursts(bytes, (byte, is_pasted) => {
+    @bytes.push_back(byte)
+    if byte == ctrl_c and not is_pasted { @size_through_ctrl_c = @bytes.size }
+  })
 }
 
-// Returns the size of the whole characters that come before the first control key.
-fn text_size(bytes: [u8]) -> Size {
-  bytes[..bytes.find_in(control_keys) else bytes.size].trim_partial_char().size
-}
-
-fn Keys.add_byte(edit self, byte: u8) {
-  @bytes.push_back(byte)
-  if byte == ctrl_c and not @is_in_marked_paste() { @size_through_ctrl_c = @bytes.size }
-  @parser.push([byte])
-  while @parser.next() is not none {}
-}
-
-fn Keys.is_between_keys(self) -> Bool {
-  not @is_in_marked_paste() and @parser.next_timeout() is none
-}
-
-fn Keys.is_in_marked_paste(self) -> Bool { @parser.bytes_to_end_paste() is not none }
+fn Keys.is_in_marked_paste(self) -> Bool { @tracker.is_in_marked_paste() }
 
 fn Keys.take_first(edit self, max_bytes: Size) -> List<u8> {
   var taken = List<u8>()
@@ -100,7 +72,7 @@ fn Keys.sign_any_cut(edit self, take bytes: List<u8>) -> List<u8> {
       and bytes.size >= full_line_size
       and not is_finished(bytes[..full_line_size]) {
     // The end of a marked paste may have been lost, and without one the editor would wait forever.
-    bytes.replace_range(full_line_size, full_line_size, concat([paste_end, cut_sign]))
+    bytes.replace_range(full_line_size, full_line_size, concat([pastes.end_mark, cut_sign]))
   }
 
   bytes
@@ -110,9 +82,7 @@ fn Keys.sign_any_cut(edit self, take bytes: List<u8>) -> List<u8> {
 pub fn is_finished(line: [u8]) -> Bool { line.find_in(line_ends) is not none }
 
 // It includes the line's end if that has arrived, and leaves out a paste's marks.
-fn Keys.first_line(self) -> Text {
-  @first_line_with_marks().utf8_lossy().replace(paste_start, "").replace(paste_end, "")
-}
+fn Keys.first_line(self) -> Text { pastes.without_marks(@first_line_with_marks().utf8_lossy()) }
 
 fn Keys.first_line_with_marks(self) -> List<u8> {
   var line = List<u8>()
@@ -130,8 +100,8 @@ fn Keys.set_aside(edit self, except_first_line: Bool) {
   if except_first_line {
     kept = @first_line()
     taken = @take_first(@first_line_with_marks().size).utf8_lossy()
-    if taken.count(paste_start) > taken.count(paste_end) {
-      for byte in paste_start.bytes.reversed() { @bytes.push_front(byte) }
+    if pastes.is_left_open(taken) {
+      for byte in pastes.start_mark.bytes.reversed() { @bytes.push_front(byte) }
     }
   }
 
@@ -168,8 +138,8 @@ pub fn catch_up(expects_more: Bool = false) {
 fn read_on(take first: List<u8>, expects_more: Bool = false) -> List<u8> {
   var bytes = Waiting.sign_any_cut(first)
   loop {
-    is_pasting = bytes.size >= burst_size and not bytes.trim_end().ends_with(paste_end)
-    more = read_within(if expects_more or is_pasting { pause } else { 0s }) else return bytes
+    more = read_within(if expects_more or pastes.may_go_on(bytes) { pause } else { 0s })
+      else return bytes
     bytes.append(more)
   }
 }
