@@ -2,16 +2,11 @@
 // reads nothing past an Enter, so it couldn't say what's waiting behind one.
 import screen_io { ScreenIo }
 import tasks
+import ./cut_lines { Cuts }
 import ./pastes
 
 const ctrl_c = 3
 const read_size = 65536
-
-// Unless the keys are raw, a terminal keeps only this many bytes of a line, and then its end.
-pub const full_line_size = 4095
-
-// This stands where text may be missing, so it stays with a line that's edited or recalled.
-pub const cut_sign = "\u{fffd}cut\u{fffd}"
 
 // A paste is taken to be over when nothing has come for this long.
 const pause = 100ms
@@ -29,8 +24,6 @@ pub shared port Waiting = Keys {
   first_line,
   set_aside,
   bring_back,
-  expect_cut,
-  sign_any_cut,
 }
 
 default Waiting = Keys {}
@@ -39,7 +32,6 @@ type Keys {
   bytes: Deque<u8> = Deque(),
   size_through_ctrl_c: Size = 0,  // of the bytes up to the last Ctrl-C, or 0 if there's none
   aside: Deque<u8> = Deque(),     // what came before the question that's open
-  may_be_cut: Bool = false,       // whether the keys have been anything but raw since the last read
   tracker: pastes.Tracker = pastes.Tracker(),
 }
 
@@ -62,21 +54,7 @@ fn Keys.take_first(edit self, max_bytes: Size) -> List<u8> {
 // Drops the last Ctrl-C and the keys before it, and returns whether there was one.
 fn Keys.drop_through_ctrl_c(edit self) -> Bool { not @take_first(@size_through_ctrl_c).is_empty() }
 
-fn Keys.clear(edit self) { self = Keys { may_be_cut: @may_be_cut } }
-
-fn Keys.expect_cut(edit self) { @may_be_cut = true }
-
-// A terminal only cuts a line that fills it, so that line is all that the next read starts with.
-fn Keys.sign_any_cut(edit self, take bytes: List<u8>) -> List<u8> {
-  if replace(edit @may_be_cut, false)
-      and bytes.size >= full_line_size
-      and not is_finished(bytes[..full_line_size]) {
-    // The end of a marked paste may have been lost, and without one the editor would wait forever.
-    bytes.replace_range(full_line_size, full_line_size, concat([pastes.end_mark, cut_sign]))
-  }
-
-  bytes
-}
+fn Keys.clear(edit self) { self = Keys {} }
 
 // Whether a line has its end.
 pub fn is_finished(line: [u8]) -> Bool { line.find_in(line_ends) is not none }
@@ -136,7 +114,7 @@ pub fn catch_up(expects_more: Bool = false) {
 
 // Returns the bytes of one read, and those that come behind them.
 fn read_on(take first: List<u8>, expects_more: Bool = false) -> List<u8> {
-  var bytes = Waiting.sign_any_cut(first)
+  var bytes = Cuts.insert_sign_if_cut(first)
   loop {
     more = read_within(if expects_more or pastes.may_go_on(bytes) { pause } else { 0s })
       else return bytes
@@ -159,7 +137,7 @@ pub WaitingFirst is ScreenIo {
 
   fn suspend(self) -> ScreenIo.suspend {
     outcome = ScreenIo.suspend()
-    Waiting.expect_cut()
+    Cuts.note_keys_were_not_raw()
     catch_up()
     outcome
   }

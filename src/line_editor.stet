@@ -5,6 +5,7 @@ import terminal
 import unix { InputMode }
 import extra/prompt { LineResult }
 import extra/term_ui { Completions, Validation }
+import ./cut_lines { Cuts }
 import ./keyboard { Waiting, WaitingFirst }
 
 pub type LineEditor {
@@ -104,6 +105,6 @@ unique type RawKeys { previous: InputMode } cleanup Terminal.set_input_mode(prev
 // It's none if the terminal has gone, which the prompt then reports.
 fn hold_raw_keys() -> RawKeys? {
   :done(previous) = Terminal.set_input_mode(:raw) else return none
-  if previous is not :raw { Waiting.expect_cut() }
+  if previous is not :raw { Cuts.note_keys_were_not_raw() }
   RawKeys { previous }
 }

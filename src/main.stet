@@ -9,7 +9,7 @@ import ./bitmap
 import ./command { Mistake }
 import ./completion
 import ./row
-import ./user { User }
+import ./user { Line, User }
 import ./workbench { Workbench }
 
 // Only a command makes a bitmap or writes its pixels, so the claims on `Workbench.run` cover that.
@@ -42,7 +42,7 @@ fn run_session(take user: User) -> u8 {
 
   while not bench.has_quit {
     line = user.next_command(typed => completion.complete(typed, bench.mask_names())) else break
-    bench.run(line.text(), edit user) catch Mistake(mistake) {
+    run_line(edit bench, line, edit user) catch Mistake(mistake) {
       message = printf.replace_control_chars(mistake.message)  // It may quote what was typed.
       if user.is_interactive() {
         io.print_error(message)
@@ -54,4 +54,13 @@ fn run_session(take user: User) -> u8 {
   }
 
   if has_failed { 1 } else { 0 }
+}
+
+fn run_line(edit bench: Workbench, line: Line, edit user: User) {
+  match line {
+    :whole(text) => bench.run(text, edit user)
+    :too_long => fail Mistake {
+      message: "the line is too long for the terminal, which may have cut it short: try piping it in",
+    }
+  }
 }

@@ -5,6 +5,7 @@ import terminal
 import extra/prompt
 import extra/term_ui { Completions }
 import ./command { Mistake }
+import ./cut_lines
 import ./keyboard { Waiting }
 import ./line_editor { LineEditor }
 
@@ -12,14 +13,6 @@ type Source = editor(LineEditor) | plain(reader: io.Reader, is_terminal: Bool)
 
 // What's left of a line that a terminal may have cut isn't kept, so it can't run or answer.
 pub type Line = whole(Text) | too_long
-
-pub fn Line.text(self) -> Str {
-  :whole(text) = self else fail Mistake {
-    message: "the line is too long for the terminal, which may have cut it short: try piping it in",
-  }
-
-  text
-}
 
 pub type User { source: Source, unread: Deque<Line> = Deque(), pub readonly line_number: Int = 0 }
 
@@ -104,7 +97,7 @@ fn read_plain_line(edit reader: io.Reader, is_terminal: Bool) -> Line? {
 
   // The line comes without its end or a byte-order mark, but the mark took room in the terminal.
   size = max(bytes.size, reader.position() - start - 1)
-  if is_terminal and size >= keyboard.full_line_size {
+  if is_terminal and cut_lines.fills_terminal(size) {
     :too_long
   } else {
     :whole(bytes.utf8_lossy())
@@ -114,7 +107,7 @@ fn read_plain_line(edit reader: io.Reader, is_terminal: Bool) -> Line? {
 // A paste can put several lines in one entry, and may end with the end of its last.
 fn split_entry(entry: Str) -> List<Line> {
   entry.trim_suffix("\n").split('\n').map(text => {
-    if text.contains(keyboard.cut_sign) { Line.too_long } else { Line.whole(text) }
+    if cut_lines.has_sign(text) { Line.too_long } else { Line.whole(text) }
   })
 }
 
