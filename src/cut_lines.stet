@@ -1,6 +1,6 @@
 // Unless its keys are raw, a terminal keeps only the start of a long line, and doesn't say so. This
 // finds the lines that it may have cut, so that they can be refused.
-import ./keyboard
+import ./key_queue
 import ./pastes
 
 // The terminal keeps this many bytes of a line, and then its end.
@@ -30,7 +30,7 @@ fn CutWatch.note_keys_were_not_raw(edit self) { @may_be_cut = true }
 fn CutWatch.insert_sign_if_cut(edit self, take bytes: List<u8>) -> List<u8> {
   if replace(edit @may_be_cut, false)
       and bytes.size >= full_line_size
-      and not keyboard.is_finished(bytes[..full_line_size]) {
+      and not key_queue.is_finished(bytes[..full_line_size]) {
     // The end of a marked paste may have been lost, and without one the editor would wait forever.
     bytes.replace_range(full_line_size, full_line_size, concat([pastes.end_mark, sign]))
   }

@@ -6,7 +6,8 @@ import unix { InputMode }
 import extra/prompt { LineResult }
 import extra/term_ui { Completions, Validation }
 import ./cut_lines { Cuts }
-import ./keyboard { Waiting, WaitingFirst }
+import ./key_queue { Waiting }
+import ./keyboard { WaitingFirst }
 
 pub type LineEditor {
   input: prompt.Input,
@@ -88,12 +89,17 @@ pub fn ask(
 ) -> LineResult {
   var input = prompt.Input(question, [])
   _keys = hold_raw_keys()
-  Waiting.set_aside(except_first_line: takes_first_line)
+  earlier = if takes_first_line { Waiting.take_after_first_line() } else { Waiting.take_all() }
   reply = terminal.prompt(screen => with ScreenIo = screen, ScreenIo = WaitingFirst {} {
     input.read(validate: validate)
   })
 
-  Waiting.bring_back(is_interrupted: reply is :interrupted)
+  if reply is :interrupted {
+    _ = Waiting.drop_through_ctrl_c()  // More presses count as the same one.
+  } else {
+    Waiting.put_back(earlier)
+  }
+
   reply
 }
 

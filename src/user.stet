@@ -6,7 +6,7 @@ import extra/prompt
 import extra/term_ui { Completions }
 import ./command { Mistake }
 import ./cut_lines
-import ./keyboard { Waiting }
+import ./key_queue { Waiting }
 import ./line_editor { LineEditor }
 
 type Source = editor(LineEditor) | plain(reader: io.Reader, is_terminal: Bool)
@@ -191,11 +191,11 @@ fn is_pasted_answer(line: Str) -> Bool { not line.is_blank() and parse_answer(li
 fn User.has_answer(self) -> Bool {
   if @unread.first() is some(line) { return line is :whole(text) and is_pasted_answer(text) }
   waiting = Waiting.first_line()
-  keyboard.is_finished(waiting) and is_pasted_answer(waiting)
+  key_queue.is_finished(waiting) and is_pasted_answer(waiting)
 }
 
 fn could_become_answer(line: Str) -> Bool {
-  not keyboard.is_finished(line)
+  not key_queue.is_finished(line)
     and ["yes", "no"].any(answer => answer.starts_with(line.trim().lower_ascii()))
 }
 
