@@ -1,4 +1,7 @@
 // Reads keys from a terminal into the `Waiting` queue, and gives them to the editor from there.
+//
+// The keys have to be raw for every read. Otherwise a Ctrl-C could empty the terminal just as it's
+// read, and the read would block until the next Enter.
 import screen_io { ScreenIo }
 import tasks
 import ./cut_lines { Cuts }
@@ -10,26 +13,26 @@ const read_size = 65536
 // A paste is taken to be over when nothing has come for this long.
 const pause = 100ms
 
-// Adds the keys that have arrived, and if they're a paste, those that come until it pauses. If it
-// `expects_more`, it waits for a pause in any case, and for the end of a marked paste.
-//
-// The keys have to be raw. Otherwise a Ctrl-C could empty the terminal just as it's read, and the
-// read would block until the next Enter.
-pub fn catch_up(expects_more: Bool = false) {
-  Waiting.add(read_on(read_within(0s) else [], expects_more))
-  while expects_more and Waiting.is_in_marked_paste() and read_within(forever) is some(bytes) {
-    Waiting.add(read_on(bytes))
+// Queues the keys that have arrived, and waits for more only if those look like a paste.
+pub fn read_arrived() { queue_from(read_within(0s) else [], wait: 0s) }
+
+// Queues keys until they pause, and until any marked paste has ended.
+pub fn read_until_pause() {
+  queue_from(read_within(0s) else [], wait: pause)
+  while Waiting.is_in_marked_paste() and read_within(forever) is some(bytes) {
+    queue_from(bytes, wait: 0s)
   }
 }
 
-// Returns the bytes of one read, and those that come behind them.
-fn read_on(take first: List<u8>, expects_more: Bool = false) -> List<u8> {
+// Queues the bytes of one read, and those behind them until none comes within `wait`. A paste
+// always gets until it pauses, so that it's queued in one piece.
+fn queue_from(take first: List<u8>, wait: Duration) {
   var bytes = Cuts.insert_sign_if_cut(first)
-  loop {
-    more = read_within(if expects_more or pastes.may_go_on(bytes) { pause } else { 0s })
-      else return bytes
+  while read_within(if pastes.may_go_on(bytes) { pause } else { wait }) is some(more) {
     bytes.append(more)
   }
+
+  Waiting.add(bytes)
 }
 
 // Unlike a deadline, a race that's over at once still gets the keys that have arrived.
@@ -45,10 +48,11 @@ pub data WaitingFirst {}
 pub WaitingFirst is ScreenIo {
   forward size, palette, is_full_screen, hold, release, draw, write, wait_for_resize
 
+  // While Ctrl-Z has the program stopped, the keys aren't raw.
   fn suspend(self) -> ScreenIo.suspend {
     outcome = ScreenIo.suspend()
     Cuts.note_keys_were_not_raw()
-    catch_up()
+    read_arrived()
     outcome
   }
 
@@ -57,7 +61,7 @@ pub WaitingFirst is ScreenIo {
     if not waiting.is_empty() { return :bytes(waiting) }
     arrival = ScreenIo.read(read_size)
     :bytes(bytes) = arrival else return arrival
-    Waiting.add(read_on(bytes))
+    queue_from(bytes, wait: 0s)
     :bytes(Waiting.take_first(max_bytes))
   }
 }

@@ -13,7 +13,7 @@ pub type LineEditor {
   input: prompt.Input,
   interrupts: read SignalQueue,
   has_seen_ctrl_c: Bool = false,
-  caught_up_at: MonotonicTime = MonotonicTime.distant_past(),
+  last_look: MonotonicTime = MonotonicTime.distant_past(),  // for a Ctrl-C among the keys
 }
 
 // `interrupts` has to catch :int for the whole session.
@@ -36,35 +36,37 @@ fn LineEditor.take_signal(edit self, wait: Duration) -> Bool {
 
 // Ctrl-C isn't always a signal. It's a key if the keys were raw when it was pressed, and a terminal
 // that's full of keys doesn't get to it at all. So call this before a line begins.
-pub fn LineEditor.catch_up(edit self, expects_more: Bool = false) {
-  _keys = hold_raw_keys()
-  if @is_interrupted() { return }
-  keyboard.catch_up(expects_more)
-  @has_seen_ctrl_c = Waiting.drop_through_ctrl_c()
-  @caught_up_at = Clock.monotonic()
+pub fn LineEditor.look_for_ctrl_c(edit self) { @look_for_ctrl_c_after(keyboard.read_arrived) }
+
+// Between the lines of a paste, once a millisecond is enough. Changing the terminal's mode takes
+// longer than a small command does, and meanwhile Ctrl-Z and Ctrl-S are only keys.
+pub fn LineEditor.look_for_ctrl_c_if_due(edit self) {
+  if Clock.monotonic() - @last_look >= 1ms { @look_for_ctrl_c() }
 }
 
-// Changing the terminal's mode takes longer than a small command does, and meanwhile Ctrl-Z and
-// Ctrl-S are only keys.
-pub fn LineEditor.is_behind(self) -> Bool { Clock.monotonic() - @caught_up_at >= 1ms }
+// Gives the rest of a paste time to arrive, and then looks for Ctrl-C.
+pub fn LineEditor.wait_for_pause(edit self) { @look_for_ctrl_c_after(keyboard.read_until_pause) }
+
+fn LineEditor.look_for_ctrl_c_after(edit self, read_keys: fn()) {
+  _keys = hold_raw_keys()
+  if @is_interrupted() { return }
+  read_keys()
+  @has_seen_ctrl_c = Waiting.drop_through_ctrl_c()
+  @last_look = Clock.monotonic()
+}
 
 // A signal ends the input, and then the program.
 pub fn LineEditor.read_entry(edit self, complete: fn(Str) -> Completions) -> LineResult {
   _keys = hold_raw_keys()
 
   // No more presses can be queued now, so none is left over for the next entry.
-  @catch_up()
+  @look_for_ctrl_c()
   if @has_seen_ctrl_c { @finish_interruption() }
-  entry = terminal.prompt(screen => with ScreenIo = screen, ScreenIo = WaitingFirst {} {
-    @input.read(complete) catch _ { :eof }
-  }) catch Interrupted(_) {
-    :eof
-  }
-
+  entry = edit_line(edit @input, complete) catch Interrupted(_) { :eof }
   if entry is not :text(_) { return entry }
 
   // After Enter, the editor printed the entry again, which takes a while if it's a long paste.
-  @catch_up()
+  @look_for_ctrl_c()
   if @has_seen_ctrl_c { :interrupted } else { entry }
 }
 
@@ -72,7 +74,7 @@ fn LineEditor.finish_interruption(edit self) {
   // A parent such as `timeout` passes on the Ctrl-C that it got too. At the prompt, that late copy
   // would end the program.
   while @take_signal(wait: 100ms) {}
-  keyboard.catch_up()
+  keyboard.read_arrived()
   _ = Waiting.drop_through_ctrl_c()
   @has_seen_ctrl_c = false
 
@@ -90,10 +92,7 @@ pub fn ask(
   var input = prompt.Input(question, [])
   _keys = hold_raw_keys()
   earlier = if takes_first_line { Waiting.take_after_first_line() } else { Waiting.take_all() }
-  reply = terminal.prompt(screen => with ScreenIo = screen, ScreenIo = WaitingFirst {} {
-    input.read(validate: validate)
-  })
-
+  reply = edit_line(edit input, validate: validate)
   if reply is :interrupted {
     _ = Waiting.drop_through_ctrl_c()  // More presses count as the same one.
   } else {
@@ -101,6 +100,17 @@ pub fn ask(
   }
 
   reply
+}
+
+// Runs the editor on the waiting keys, and then on those that come. Hold raw keys around it.
+fn edit_line(
+  edit input: prompt.Input,
+  complete: fn(Str) -> Completions = term_ui.no_completions,
+  validate: fn(Str, Str) -> Validation = term_ui.always_valid,
+) -> LineResult {
+  terminal.prompt(screen => with ScreenIo = screen, ScreenIo = WaitingFirst {} {
+    input.read(complete, validate)
+  })
 }
 
 // By itself, `terminal.prompt` ends the program at a Ctrl-C that comes just before it makes the

@@ -1,4 +1,17 @@
 // Where commands and answers come from: a line editor at a terminal, and plain lines otherwise.
+//
+// With the editor, a key makes its way to a command like this:
+// 1. The terminal holds it until src/keyboard.stet reads it, at a prompt or between two commands.
+//    If the terminal may have cut its line meanwhile, src/cut_lines.stet adds a sign there.
+// 2. It waits in the `Waiting` queue of src/key_queue.stet. On the way in, src/pastes.stet marks
+//    any burst of text as a paste. While a question is open, the keys that came before it are
+//    taken out, unless they answer it.
+// 3. The editor in src/line_editor.stet takes keys from that queue up to an Enter, and makes an
+//    entry of them. A paste can put several lines in one entry.
+// 4. The entry's lines wait in `User.unread`, until each is run or is taken as an answer.
+//
+// So input waits in two places, and the lines in `User.unread` come before the keys in `Waiting`.
+// Ctrl-C drops all that came before it from both.
 import io
 import sockets
 import terminal
@@ -57,14 +70,10 @@ pub fn User.next_command(edit self, complete: fn(Str) -> Completions) -> Line? {
 
   claim if succeeds { last User.next_line returned line and line == result }
 
-  // With no lines to run, the prompt catches up.
-  if not @unread.is_empty() and @source is :editor(editor) and editor.is_behind() { @catch_up() }
+  // With no lines to run, the prompt looks for Ctrl-C itself.
+  if not @unread.is_empty() and edit @source is :editor(editor) { editor.look_for_ctrl_c_if_due() }
   if @has_interrupted() { @unread.clear() }
   @next_line(complete)
-}
-
-fn User.catch_up(edit self, expects_more: Bool = false) {
-  if edit @source is :editor(editor) { editor.catch_up(expects_more) }
 }
 
 fn User.next_line(edit self, complete: fn(Str) -> Completions = term_ui.no_completions) -> Line? {
@@ -171,7 +180,11 @@ pub fn User.confirm(edit self, question: Str) -> Bool {
   if not @is_interactive() { return @confirm_by_next_line(question) }
 
   // With no answer yet, the rest of a paste gets time to arrive, and a held Enter to be let go.
-  @catch_up(expects_more: not @has_answer())
+  has_answer = @has_answer()
+  if edit @source is :editor(editor) {
+    if has_answer { editor.look_for_ctrl_c() } else { editor.wait_for_pause() }
+  }
+
   if @has_interrupted() {
     @unread.clear()
     return false
@@ -203,7 +216,9 @@ fn User.confirm_by_keys(edit self, question: Str) -> Bool {
   takes_first_line = @has_answer() or could_become_answer(Waiting.first_line())
   reply = line_editor.ask("{question} [y/N] ", takes_first_line, validate_answer)
   if reply is :interrupted { @unread.clear() }
-  @catch_up()  // A Ctrl-C right behind the answer stops the blit's dump.
+
+  // A Ctrl-C right behind the answer stops the blit's dump.
+  if edit @source is :editor(editor) { editor.look_for_ctrl_c() }
   reply is :text(line) and parse_answer(line) == true
 }
 
