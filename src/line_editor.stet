@@ -82,16 +82,25 @@ fn LineEditor.finish_interruption(edit self) {
   Console.print("\r\ninterrupted\r")
 }
 
+// The first line of the keys that are waiting. It's unfinished if its Enter hasn't arrived.
+pub type WaitingLine = finished(Text) | unfinished(Text)
+
+pub fn LineEditor.waiting_line(self) -> WaitingLine {
+  line = Waiting.first_line()
+  if key_queue.is_finished(line) { :finished(line) } else { :unfinished(line) }
+}
+
 // Unlike `prompt.confirm`, this tells Ctrl-C from Ctrl-D. The keys that are waiting are left for
-// the next prompt, apart from their first line if the question `takes_first_line`.
-pub fn ask(
+// the next prompt, apart from their first line if the question `takes_waiting_line`.
+pub fn LineEditor.ask(
+  self,
   question: Str,
-  takes_first_line: Bool,
+  takes_waiting_line: Bool,
   validate: fn(Str, Str) -> Validation,
 ) -> LineResult {
   var input = prompt.Input(question, [])
   _keys = hold_raw_keys()
-  earlier = if takes_first_line { Waiting.take_after_first_line() } else { Waiting.take_all() }
+  earlier = if takes_waiting_line { Waiting.take_after_first_line() } else { Waiting.take_all() }
   reply = edit_line(edit input, validate: validate)
   if reply is :interrupted {
     _ = Waiting.drop_through_ctrl_c()  // More presses count as the same one.
