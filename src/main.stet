@@ -56,7 +56,8 @@ fn run_session(take user: User) -> u8 {
   if has_failed { 1 } else { 0 }
 }
 
-fn run_line(edit bench: Workbench, line: Line, edit user: User) {
+// It's inline to keep a long script fast.
+inline fn run_line(edit bench: Workbench, line: Line, edit user: User) {
   match line {
     :whole(text) => bench.run(text, edit user)
     :too_long => fail Mistake {
