@@ -129,7 +129,7 @@ fn patterned_mask(size: Str, name: Str) -> Mask {
   design = Pattern.from_name(name)
     else fail Mistake { message: "unknown pattern `{name}`: try `help`" }
   var mask = Bitmap(side(width, "the width"), side(height, "the height"), 1)
-  pattern.fill(edit mask, mask.bounds(), :pattern(design))
+  _ = pattern.fill(edit mask, mask.bounds(), :pattern(design))
   mask
 }
 

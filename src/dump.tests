@@ -3,7 +3,7 @@ import ./pattern
 
 fn dumped(depth: Int, area: Rect) -> List<Text> {
   var image = Bitmap(120, 12, depth), lines = List<Text>()
-  pattern.fill(edit image, area, :pattern(:count))
+  _ = pattern.fill(edit image, area, :pattern(:count))
   each_line(image, area, line => lines.push(line))
   lines
 }

@@ -2,6 +2,7 @@
 import ./bitmap { Bitmap }
 import ./bits
 import ./geometry { Length, Rect }
+import ./reach { Reach }
 import ./region { Region }
 
 pub table Pattern | description: Str {
@@ -81,56 +82,62 @@ pub spec fn is_result(
   }
 }
 
-pub fn fill(edit image: Bitmap, area: Rect, paint: Paint) {
-  claim is_result(area, paint, none, old image, image)
+// Returns what it reached, or none if that's nothing. It and its helpers are inline, which saves a
+// few instructions a pixel.
+pub inline fn fill(edit image: Bitmap, area: Rect, paint: Paint, clip: Region? = none) -> Reach? {
+  claim is_result(area, paint, clip, old image, image)
   claim image.has_shape_of(old image)
   claim every y in 0..image.height {
     every x in 0..image.width { area.has(x, y) or image.get(x, y) == (old image).get(x, y) }
   }
 
-  claim never panics
-
-  part = area.clipped(image.width, image.height) else return
-  fill_box(edit image, area, paint, part)
-}
-
-// Returns the boxes of the pixels that it reached. It's inline to save an instruction a pixel.
-pub inline fn fill_through(
-  edit image: Bitmap,
-  area: Rect,
-  paint: Paint,
-  clip: Region,
-) -> List<Rect> {
-  claim is_result(area, paint, clip, old image, image)
   claim every x: Int, y: Int {
-    geometry.have(result, x, y) == (image.has(x, y) and area.has(x, y) and clip.has(x, y))
+    (result is some(reached) and geometry.have(reached.boxes(), x, y))
+      == (image.has(x, y) and area.has(x, y) and region.lets_through(clip, x, y))
   }
 
-  part = area.clipped(image.width, image.height) else return []
-  boxes = clip.within(part).boxes()
-  proof geometry.boxes_are_inside(boxes, part)
+  claim never panics
+
+  reached = try reach.find(try area.clipped(image.width, image.height), clip)
+  match reached {
+    :no_clip(box) => fill_box(edit image, area, paint, box)
+    :through_clip(boxes) => fill_boxes(edit image, area, paint, boxes)
+  }
+
+  reached
+}
+
+inline fn fill_boxes(edit image: Bitmap, area: Rect, paint: Paint, boxes: [Rect]) {
+  proved require every box in boxes { box.is_inside(area) and box.is_inside(image.bounds()) }
+  claim are_filled(area, paint, boxes, old image, image)
+
   for done, box in boxes {
-    invariant image.has_shape_of(old image)
-    invariant every y in 0..image.height {
-      every x in 0..image.width {
-        image.get(x, y)
-          == if geometry.have(boxes[..done], x, y) {
-            expected(area, paint, old image, x, y)
-          } else {
-            (old image).get(x, y)
-          }
-      }
-    }
+    invariant are_filled(area, paint, boxes[..done], old image, image)
 
     fill_box(edit image, area, paint, box)
   }
-
-  boxes
 }
 
-// It's inline so that the loop needn't test again that the box is on the image.
+// Whether the fill has reached just the pixels of these boxes.
+spec fn are_filled(area: Rect, paint: Paint, boxes: [Rect], before: Bitmap, image: Bitmap) -> Bool {
+  image.has_shape_of(before) and every y in 0..image.height {
+    every x in 0..image.width {
+      image.get(x, y)
+        == if geometry.have(boxes, x, y) {
+          expected(area, paint, before, x, y)
+        } else {
+          before.get(x, y)
+        }
+    }
+  }
+}
+
 inline fn fill_box(edit image: Bitmap, area: Rect, paint: Paint, box: Rect) {
   proved require box.is_inside(area) and box.is_inside(image.bounds())
+
+  // These are tested once for the box, so that the loop needn't test them at each pixel.
+  require max(0, area.x) <= box.x, box.x + box.width <= min(image.width, area.x + area.width)
+  require max(0, area.y) <= box.y, box.y + box.height <= min(image.height, area.y + area.height)
   claim is_filled_up_to(area, paint, box, old image, image, box.x, box.y + box.height)
 
   for y in box.y..box.y + box.height {

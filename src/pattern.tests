@@ -1,7 +1,7 @@
 // Fills part of a 5 by 4 bitmap, and returns a hex digit for each pixel.
 fn filled(paint: Paint, area: Rect = Rect { x: 0, y: 0, width: 5, height: 4 }) -> Text {
   var image = Bitmap(5, 4, 4)
-  fill(edit image, area, paint)
+  _ = fill(edit image, area, paint)
   List.filled_by(4, y => List.filled_by(5, x => image.get(x, y).hex(1)).join("")).join(" ")
 }
 
@@ -33,7 +33,7 @@ test "the largest circle" {
 // Returns a rectangle of noise, row by row.
 fn noise(width: Int, height: Int, depth: Int) -> List<u64> {
   var image = Bitmap(width, height, depth)
-  fill(edit image, image.bounds(), :pattern(:noise))
+  _ = fill(edit image, image.bounds(), :pattern(:noise))
   List.filled_by(width * height, at => image.get(at % width, at / width))
 }
 
@@ -45,7 +45,7 @@ test "noise is the same each time" {
 
   var corner = Bitmap(1, 1, 32)
   largest = Rect { x: -999_999_999, y: -999_999_999, width: 1_000_000_000, height: 1_000_000_000 }
-  fill(edit corner, largest, :pattern(:noise))
+  _ = fill(edit corner, largest, :pattern(:noise))
   expect corner.get(0, 0) == 0x3c34515f
 }
 

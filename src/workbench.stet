@@ -10,6 +10,7 @@ import ./help
 import ./operation { Operation }
 import ./pattern { Paint }
 import ./plan { Blit, Plan }
+import ./reach { Reach }
 import ./region { Region, Term }
 import ./user { User }
 
@@ -101,13 +102,7 @@ fn Workbench.fill(edit self, area: Rect, paint: Paint, edit user: User) {
 
   edit screen = @screen else fail command.no_screen()
   check_fits(paint, screen)
-  if @clip is some(clip) {
-    return print_filled(pattern.fill_through(edit screen, area, paint, clip), edit user)
-  }
-
-  part = area.clipped(screen.width, screen.height) else return report_nothing_left()
-  pattern.fill(edit screen, area, paint)
-  Console.print("filled {part.text()}")
+  print_filled(pattern.fill(edit screen, area, paint, @clip), edit user)
 }
 
 fn Workbench.fill_exposed(edit self, paint: Paint, edit user: User) {
@@ -122,7 +117,7 @@ fn Workbench.fill_exposed(edit self, paint: Paint, edit user: User) {
 
   // The clip may have changed since the blit, and no fill draws outside it.
   visible = if @clip is some(clip) { @exposed.intersection(clip) } else { @exposed }
-  print_filled(pattern.fill_through(edit screen, screen.bounds(), paint, visible), edit user)
+  print_filled(pattern.fill(edit screen, screen.bounds(), paint, visible), edit user)
 }
 
 fn check_fits(paint: Paint, screen: Bitmap) {
@@ -132,10 +127,17 @@ fn check_fits(paint: Paint, screen: Bitmap) {
   }
 }
 
-fn print_filled(boxes: [Rect], edit user: User) {
-  if boxes.is_empty() { return report_nothing_left() }
-  print_boxes(boxes, edit user, box => "filled {box.text()}")
+// With no clip, the one box is the fill's summary, which Ctrl-C doesn't stop as it does a list.
+// These two are inline to keep tiny fills fast.
+inline fn print_filled(reached: Reach?, edit user: User) {
+  match reached {
+    none => report_nothing_left()
+    some(:no_clip(box)) => Console.print(filled_line(box))
+    some(:through_clip(boxes)) => print_boxes(boxes, edit user, filled_line)
+  }
 }
+
+inline fn filled_line(box: Rect) -> Text { "filled {box.text()}" }
 
 fn Workbench.set_clip(edit self, terms: [Term], edit user: User) {
   screen = @screen else fail command.no_screen()
