@@ -2,7 +2,7 @@
 import ./bitmap { Bitmap }
 import ./bits
 import ./geometry { Rect }
-import ./plan { Blit, Plan }
+import ./plan { Blit, Layout, Plan }
 import ./region { Region }
 import ./row
 
@@ -47,16 +47,15 @@ spec fn are_drawn(blit: Blit, boxes: [Rect], snapshot: Bitmap, screen: Bitmap) -
 }
 
 // Through a clip, it draws the blit's boxes in turn, just as the workbench lists them.
-pub fn draw(edit screen: Bitmap, blit: Blit, clip: Region?) {
-  claim is_result(blit, clip, old screen, screen)
+pub fn draw(edit screen: Bitmap, layout: Layout) {
+  proved require layout.is_for(screen)
+  claim is_result(layout.blit, layout.clip, old screen, screen)
 
-  plan = blit.plan(screen) else return
-  visible = clip else return by_words(edit screen, plan)
-  boxes = blit.boxes(screen, visible)
+  :through_clip(boxes) = layout.reach else return by_words(edit screen, layout.plan)
   for done, box in boxes {
-    invariant are_drawn(blit, boxes[..done], old screen, screen)
+    invariant are_drawn(layout.blit, boxes[..done], old screen, screen)
 
-    by_words(edit screen, plan.within(box))
+    by_words(edit screen, layout.plan.within(box))
   }
 }
 

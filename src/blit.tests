@@ -44,9 +44,13 @@ fn model(screen: Bitmap, blit: Blit) -> Grid {
 }
 
 fn draw_by_pixels(edit screen: Bitmap, blit: Blit, clip: Region? = none) {
-  plan = blit.plan(screen) else return
-  visible = clip else return by_pixels(edit screen, plan)
-  for box in blit.boxes(screen, visible) { by_pixels(edit screen, plan.within(box)) }
+  layout = blit.lay_out(screen, clip) else return
+  :through_clip(boxes) = layout.reach else return by_pixels(edit screen, layout.plan)
+  for box in boxes { by_pixels(edit screen, layout.plan.within(box)) }
+}
+
+fn draw_by_words(edit screen: Bitmap, blit: Blit, clip: Region? = none) {
+  if blit.lay_out(screen, clip) is some(layout) { draw(edit screen, layout) }
 }
 
 fn check(screen: Bitmap, blit: Blit) {
@@ -55,7 +59,7 @@ fn check(screen: Bitmap, blit: Blit) {
   expect grid_of(after) == model(screen, blit)
 
   var fast = copy screen
-  draw(edit fast, blit, none)
+  draw_by_words(edit fast, blit)
   expect fast == after
 }
 
@@ -123,7 +127,7 @@ test "every clip of a small screen, with a move in every direction" {
 
     var slow = copy screen, fast = copy screen
     draw_by_pixels(edit slow, blit, Region(terms, 3, 3))
-    draw(edit fast, blit, Region(terms, 3, 3))
+    draw_by_words(edit fast, blit, Region(terms, 3, 3))
     expect grid_of(slow) == wanted and fast == slow
   }
 }

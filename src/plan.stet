@@ -2,6 +2,7 @@
 import ./bitmap { Bitmap, Mask }
 import ./geometry { Length, Rect, Span }
 import ./operation { Operation }
+import ./reach { Reach }
 import ./region { Region }
 
 // A blit as the user asked for it. The top left corners of the source, the destination and the mask
@@ -92,43 +93,63 @@ pub inline fn Blit.plan(self, screen: Bitmap) -> Plan? {
 }
 
 // How far the pixels move.
-fn Blit.right(self) -> Int { @destination.x - @source.x }
-fn Blit.down(self) -> Int { @destination.y - @source.y }
+fn Plan.right(self) -> Int { @columns.destination - @columns.source }
+fn Plan.down(self) -> Int { @rows.destination - @rows.source }
 
-// Returns the boxes of the pixels that it reaches through the clip, in the order to draw them.
-pub fn Blit.boxes(self, screen: Bitmap, clip: Region) -> List<Rect> {
-  claim every box in result {
-    @plan(screen) is some(plan) and box.is_inside(plan.destination())
-  }
+// A blit that reaches some pixel, with all that's worked out before it's drawn. `bounds` is the
+// smallest rectangle that holds what it reaches.
+pub data Layout { blit: Blit, clip: read Region?, plan: Plan, reach: Reach, bounds: Rect }
 
-  claim every x: Int, y: Int {
-    geometry.have(result, x, y) == @reaches_through(screen, clip, x, y)
-  }
-
-  claim geometry.are_in_safe_order(result, @destination.x - @source.x, @destination.y - @source.y)
-
-  area = @plan(screen)?.destination() else return []
-  boxes = clip.within(area).boxes(@right(), @down())
-  proof geometry.boxes_are_inside(boxes, area)
-  boxes
+// Whether it's right for this screen. Its boxes hold just the pixels that the blit reaches through
+// the clip, in an order that's safe to draw.
+pub spec fn Layout.is_for(self, screen: Bitmap) -> Bool {
+  boxes = @reach.boxes()
+  (right, down) = (@blit.destination.x - @blit.source.x, @blit.destination.y - @blit.source.y)
+  @blit.plan(screen) is some(plan)
+    and identical(plan, @plan)
+    and @bounds.is_inside(@plan.destination())
+    and (@reach is :no_clip(_)) == (@clip is none)
+    and (every box in boxes { box.is_inside(@plan.destination()) })
+    and (every x: Int, y: Int {
+      geometry.have(boxes, x, y) == @blit.reaches_through(screen, @clip, x, y)
+    })
+    and geometry.are_in_safe_order(boxes, right, down)
 }
 
-pub fn Blit.exposed(self, screen: Bitmap, clip: Region) -> Region {
-  claim every x: Int, y: Int { result.has(x, y) == @exposes(screen, clip, x, y) }
+// Returns none if it reaches no pixel. It's inline to keep tiny blits fast.
+pub inline fn Blit.lay_out(self, screen: Bitmap, clip: read Region?) -> Layout? {
+  from self, clip
+  claim if result is some(layout) {
+    identical(layout.blit, self) and identical(layout.clip, clip) and layout.is_for(screen)
+  } else {
+    every x: Int, y: Int { not @reaches_through(screen, clip, x, y) }
+  }
 
-  if not @operation.uses_source() { return Region.empty() }
-  area = @plan(screen)?.destination() else return Region.empty()
-  clip.combine(:minus, clip, area, @right(), @down())
+  plan = try @plan(screen)
+  reached = try reach.find(plan.destination(), clip, plan.right(), plan.down())
+  Layout { blit: self, clip, plan, bounds: try reached.bounds(), reach: reached }
 }
 
-pub fn Blit.needs_confirmation(self, screen: Bitmap, clip: Region?) -> Bool {
-  claim result == @covers(screen, clip) by {
-    prove if @covers(screen, clip) {
-      @reaches(screen, 0, 0) and @reaches(screen, screen.width - 1, screen.height - 1)
+pub fn Layout.needs_confirmation(self, screen: Bitmap) -> Bool {
+  proved require @is_for(screen)
+  claim result == @blit.covers(screen, @clip) by {
+    prove if @blit.covers(screen, @clip) {
+      @blit.reaches(screen, 0, 0) and @blit.reaches(screen, screen.width - 1, screen.height - 1)
     }
   }
 
-  @plan(screen)?.destination() == screen.bounds() and (clip?.covers(screen.bounds()) else true)
+  @plan.destination() == screen.bounds() and (@clip?.covers(screen.bounds()) else true)
+}
+
+pub fn Layout.exposed(self) -> Region {
+  proved require @plan.destination().is_box()
+  claim every screen: Bitmap, x: Int, y: Int {
+    if @is_for(screen) { result.has(x, y) == @blit.exposes(screen, @clip, x, y) }
+  }
+
+  if not @plan.operation.uses_source() { return Region.empty() }
+  clip = @clip else return Region.empty()
+  clip.combine(:minus, clip, @plan.destination(), @plan.right(), @plan.down())
 }
 
 // Returns the part of the plan that writes this box.

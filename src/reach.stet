@@ -12,6 +12,16 @@ pub spec fn Reach.boxes(self) -> [Rect] {
   }
 }
 
+// Returns the smallest rectangle that holds it, or none if it has no boxes.
+pub fn Reach.bounds(self) -> Rect? {
+  proved require every box in @boxes() { box.is_box() }
+
+  match self {
+    :no_clip(box) => box
+    :through_clip(boxes) => geometry.around(boxes)
+  }
+}
+
 // Returns the part of `area` that the clip lets through, or none if there's no such part. Its order
 // suits pixels that are being moved `right` and `down`.
 pub inline fn find(area: Rect, clip: Region?, right: Int = 0, down: Int = 0) -> Reach? {

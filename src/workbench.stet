@@ -9,7 +9,7 @@ import ./geometry { Rect }
 import ./help
 import ./operation { Operation }
 import ./pattern { Paint }
-import ./plan { Blit, Plan }
+import ./plan { Blit, Layout, Plan }
 import ./reach { Reach }
 import ./region { Region, Term }
 import ./user { User }
@@ -39,8 +39,8 @@ pub fn Workbench.run(edit self, line: Str, edit user: User) {
   }
 
   // A blit over the whole screen needs a yes that was given for this very line.
-  claim before blit.draw(screen, request, clip) {
-    if request.covers(screen, clip) { last User.confirm returned true }
+  claim before blit.draw(screen, layout) {
+    if layout.blit.covers(screen, layout.clip) { last User.confirm returned true }
   }
 
   // Only such a blit asks, and it asks once.
@@ -180,27 +180,15 @@ fn Workbench.blit(
   edit screen = @screen else fail command.no_screen()
   mask: read Mask? = if mask_name is some(name) { find_mask(@masks, name) } else { none }
   request = Blit { operation, source, destination, mask }
-  plan = request.plan(screen) else return @finish_empty_blit()
-  var boxes = List<Rect>(), reached = plan.destination()
-  if @clip is some(clip) {
-    boxes = request.boxes(screen, clip)
-    reached = geometry.around(boxes) else return @finish_empty_blit()
-  }
-
-  if request.needs_confirmation(screen, @clip)
+  layout = request.lay_out(screen, @clip) else return @finish_empty_blit()
+  if layout.needs_confirmation(screen)
       and not user.confirm("This blit covers the whole screen. Apply it?") {
     return Console.print("skipped")
   }
 
-  blit.draw(edit screen, request, @clip)
-  @exposed = if @clip is some(clip) { request.exposed(screen, clip) } else { Region.empty() }
-  Console.print(summary(request, plan))
-  if @clip is not none {
-    print_boxes(boxes, edit user, box => "box {plan.within(box).source().text()} to {box.text()}")
-    print_boxes(@exposed.boxes(), edit user, box => "exposed {box.text()}")
-  }
-
-  print_dump(screen, reached, edit user)
+  blit.draw(edit screen, layout)
+  @exposed = layout.exposed()
+  print_blit(layout, @exposed, screen, edit user)
 }
 
 // Unlike a blit that's refused or skipped, one that reaches nothing counts as the last blit.
@@ -211,6 +199,19 @@ fn Workbench.finish_empty_blit(edit self) {
 
 fn find_mask(masks: Map<Text, Mask>, name: Str) -> read Mask {
   masks.get(name) else fail Mistake { message: "there's no mask named `{name}`" }
+}
+
+fn print_blit(layout: Layout, exposed: Region, screen: Bitmap, edit user: User) {
+  proved require layout.is_for(screen)
+
+  plan = layout.plan
+  Console.print(summary(layout.blit, plan))
+  if layout.reach is :through_clip(boxes) {
+    print_boxes(boxes, edit user, box => "box {plan.within(box).source().text()} to {box.text()}")
+    print_boxes(exposed.boxes(), edit user, box => "exposed {box.text()}")
+  }
+
+  print_dump(screen, layout.bounds, edit user)
 }
 
 fn summary(request: Blit, plan: Plan) -> Text {
