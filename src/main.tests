@@ -120,7 +120,7 @@ test "a mask may be named after one of the workbench's words" with scenarios {
   })
 }
 
-const question = "This blit covers the whole screen. Apply it? [y/N]\n"
+const question = "This blit covers the whole screen. Apply it? [y/N]"
 const one_pixel = "1 by 1 pixels, 1 bit each\n"
 const unlit = "   0\n0  .\n"
 
@@ -129,13 +129,13 @@ test "a blit over the whole screen waits for a yes" with scenarios {
   with_tool(() => {
     for answer in ["y", " YES "] {
       stdout = piped(["screen 1 1 1", blit, answer]).stdout
-      expect stdout.starts_with(one_pixel + question + "set 0,0,1,1 to 0,0,1,1")
+      expect stdout.starts_with("{one_pixel}{question}\nset 0,0,1,1 to 0,0,1,1")
       expect stdout.ends_with("0  #\n")
     }
 
     for answer in ["n", "No", ""] {
       expect piped(["screen 1 1 1", blit, answer, "show"])
-        == CommandResult { stdout: one_pixel + question + "skipped\n" + unlit }
+        == CommandResult { stdout: "{one_pixel}{question}\nskipped\n{unlit}" }
     }
   })
 }
@@ -144,7 +144,7 @@ test "a yes is good for one blit" with scenarios {
   with_tool(() => {
     stdout =
       piped(["screen 1 1 1", "blit set all all", "y", "blit clear all all", "n", "show"]).stdout
-    expect stdout.ends_with(question + "skipped\n   0\n0  #\n")
+    expect stdout.ends_with("{question}\nskipped\n   0\n0  #\n")
   })
 }
 
@@ -153,21 +153,13 @@ test "with no answer, the blit is skipped and no command is lost" with scenarios
     expect piped(["screen 1 1 1", "blit set all all", "show", "blit set all all"])
       == CommandResult {
         exit_code: 1,
-        stdout: one_pixel + question + unlit + question,
+        stdout: "{one_pixel}{question}\n{unlit}{question}\n",
         stderr: """
           line 2: skipped, since the next line has to answer y or n
           line 4: skipped, since the next line has to answer y or n
 
           """,
       }
-  })
-}
-
-test "a blank line is a no, and the next command runs" with scenarios {
-  with_tool(() => {
-    expect piped(["screen 4 2 4", "blit invert all all", "", "show"]) == CommandResult {
-      stdout: "4 by 2 pixels, 4 bits each\n{question}skipped\n   0 1 2 3\n0  0 0 0 0\n1  0 0 0 0\n",
-    }
   })
 }
 
@@ -178,7 +170,7 @@ test "a script can have a byte-order mark, CRLF line ends and no end to its last
   with_tool(() => {
     expect run_command("", input: lines.join("\r\n")) == CommandResult {
       exit_code: 1,
-      stdout: "2 by 1 pixels, 4 bits each\n{question}"
+      stdout: "2 by 1 pixels, 4 bits each\n{question}\n"
         + "invert 0,0,2,1 to 0,0,2,1: top to bottom, left to right\n{dump}{dump}",
       stderr: "line 5: unknown command `bogus`: try `help`\n",
     }
@@ -467,7 +459,8 @@ test "a blit asks just when it reaches every pixel through the clip" with scenar
       stdout: """
         a clip of 1 box
         0,0,6,4
-        {question}skipped
+        {question}
+        skipped
         a clip of 2 boxes
         1,0,5,1
         0,1,6,3
@@ -854,20 +847,13 @@ fn press(app: HostProcess, keys: Str, expected: Str) {
   expect visible_text(app).last_bytes(expected.size) == expected
 }
 
-fn start_at_terminal() -> HostProcess {
-  app = start_command("", has_terminal: true)
-  press(app, "", "blitter>")
-  press(app, "screen 2 1 4\r", "4 bits each\nblitter>")
-  app
-}
-
 test "a command can be recalled and edited" with scenarios {
   with_tool(() => {
     app = start_at_terminal()
     press(app, "fill all 77\r", "77 doesn't fit in a pixel, which holds at most 15\nblitter>")
     press(app, "\u{1b}[A", "blitter> fill all 77")
-    press(app, "\u{7f}\r", "filled 0,0,2,1\nblitter>")
-    press(app, "fill all 1\u{3}show\r", "0  7 7\nblitter>")  // Ctrl-C drops the line.
+    press(app, "\u{7f}\r", "filled 0,0,4,2\nblitter>")
+    press(app, "fill all 1\u{3}show\r", "{sevens}blitter>")  // Ctrl-C drops the line.
     app.type_text("\u{4}")
     expect app.wait_for_exit(1s) == 0
   })
@@ -877,13 +863,13 @@ test "at a terminal, only a yes lets a whole-screen blit through" with scenarios
   with_tool(() => {
     app = start_at_terminal()
     for refusal in ["n\r", "\r", "\u{3}", "\u{4}"] {
-      press(app, "blit set all all\r", "Apply it? [y/N]")
+      press(app, "blit set all all\r", question)
       press(app, refusal, "skipped\nblitter>")
-      press(app, "show\r", "0  0 0\nblitter>")
+      press(app, "show\r", "{counted}blitter>")
     }
 
-    press(app, "blit invert all all\r", "Apply it? [y/N]")
-    press(app, "y\r", "0  f f\nblitter>")
+    press(app, "blit invert all all\r", question)
+    press(app, "y\r", "{inverted}blitter>")
   })
 }
 
@@ -893,7 +879,7 @@ test "Tab completes commands, operations and masks" with scenarios {
     press(app, "mask dot 1\r", "1 by 1 pixels\nblitter>")
     press(app, "b\tinv\t", "blitter> blit invert")
     press(app, "a\t1,0 d\t", "blitter> blit invert all 1,0 dot")
-    press(app, "\r", "0  f\nblitter>")
+    press(app, "\r", "0  e\nblitter>")
   })
 }
 
@@ -903,11 +889,12 @@ fn paste(lines: [Str]) -> Text { "\u{1b}[200~{lines.join("\r")}\u{1b}[201~\r" }
 test "pasted lines run in order" with scenarios {
   with_tool(() => {
     app = start_at_terminal()
-    press(app, paste(["fill all 3", "show"]), "0  3 3\nblitter>")
+    press(app, paste(["fill all 7", "show"]), "{sevens}blitter>")
   })
 }
 
-fn start_with_count() -> HostProcess {
+// Starts the line editor on a screen of 4 by 2 whose pixels count up.
+fn start_at_terminal() -> HostProcess {
   app = start_command("", has_terminal: true)
   press(app, "", "blitter>")
   press(app, "screen 4 2 4\r", "4 bits each\nblitter>")
@@ -915,13 +902,13 @@ fn start_with_count() -> HostProcess {
   app
 }
 
-const asking = "This blit covers the whole screen. Apply it? [y/N]"
 const counted = "   0 1 2 3\n0  0 1 2 3\n1  4 5 6 7\n"
+const sevens = "   0 1 2 3\n0  7 7 7 7\n1  7 7 7 7\n"
 const inverted = "   0 1 2 3\n0  f e d c\n1  b a 9 8\n"
 
 test "Ctrl-R finds an earlier command, and Enter runs it" with scenarios {
   with_tool(() => {
-    app = start_with_count()
+    app = start_at_terminal()
     press(app, "fill all 7\r", "fill all 7\nfilled 0,0,4,2\nblitter>")
     press(app, "\u{12}cou\r", "blitter> fill all count\nfilled 0,0,4,2\nblitter>")
     press(app, "show\r", "{counted}blitter>")
@@ -929,9 +916,9 @@ test "Ctrl-R finds an earlier command, and Enter runs it" with scenarios {
 }
 
 test "a pasted answer counts again when its paste is recalled" with scenarios {
-  applied = "{asking} y\ninvert 0,0,4,2 to 0,0,4,2: top to bottom, left to right\n"
+  applied = "{question} y\ninvert 0,0,4,2 to 0,0,4,2: top to bottom, left to right\n"
   with_tool(() => {
-    app = start_with_count()
+    app = start_at_terminal()
     press(app, paste(["blit invert all all", "y"]), "{applied}{inverted}blitter>")
     press(app, "\u{1b}[A\r", "{applied}{counted}blitter>")
   })
@@ -940,49 +927,49 @@ test "a pasted answer counts again when its paste is recalled" with scenarios {
 test "a line that's joined on with Alt-Enter answers the question" with scenarios {
   keys = ["blit invert all all", "n", "show"].join("\u{1b}\r")
   with_tool(() => {
-    app = start_with_count()
-    press(app, "{keys}\r", "{asking} n\nskipped\n{counted}blitter>")
+    app = start_at_terminal()
+    press(app, "{keys}\r", "{question} n\nskipped\n{counted}blitter>")
   })
 }
 
 test "a pasted no answers the question" with scenarios {
   with_tool(() => {
-    app = start_with_count()
+    app = start_at_terminal()
     press(
       app,
       paste(["blit invert all all", "n", "show"]),
-      "{asking} n\nskipped\n{counted}blitter>",
+      "{question} n\nskipped\n{counted}blitter>",
     )
   })
 }
 
 test "each pasted blit gets its own answer" with scenarios {
   with_tool(() => {
-    app = start_with_count()
+    app = start_at_terminal()
     press(
       app,
       paste(["blit invert all all", " YES ", "blit clear all all", "no", "show"]),
-      "{asking} YES\ninvert 0,0,4,2 to 0,0,4,2: top to bottom, left to right\n{inverted}"
-        + "{asking} no\nskipped\n{inverted}blitter>",
+      "{question} YES\ninvert 0,0,4,2 to 0,0,4,2: top to bottom, left to right\n{inverted}"
+        + "{question} no\nskipped\n{inverted}blitter>",
     )
   })
 }
 
 test "the question waits unless the very next pasted line answers it" with scenarios {
   with_tool(() => {
-    app = start_with_count()
-    press(app, paste(["blit invert all all", "", "y", "show"]), asking)
-    press(app, "n\r", "{asking} n\nskipped\nunknown command `y`: try `help`\n{counted}blitter>")
-    press(app, paste(["blit invert all all", ""]), asking)
-    press(app, "n\r", "{asking} n\nskipped\nblitter>")
+    app = start_at_terminal()
+    press(app, paste(["blit invert all all", "", "y", "show"]), question)
+    press(app, "n\r", "{question} n\nskipped\nunknown command `y`: try `help`\n{counted}blitter>")
+    press(app, paste(["blit invert all all", ""]), question)
+    press(app, "n\r", "{question} n\nskipped\nblitter>")
   })
 }
 
 test "Ctrl-C at the question drops the rest of the paste, and a no lets it run" with scenarios {
-  (key, rows) = each(("\u{3}", counted), ("n\r", "0  7 7 7 7\n1  7 7 7 7\n"))
+  (key, rows) = each(("\u{3}", counted), ("n\r", sevens))
   with_tool(() => {
-    app = start_with_count()
-    press(app, paste(["blit invert all all", "fill all 7"]), asking)
+    app = start_at_terminal()
+    press(app, paste(["blit invert all all", "fill all 7"]), question)
     press(app, key, "blitter>")
     expect visible_text(app).contains("\nskipped\n")
     press(app, "show\r", "{rows}blitter>")
@@ -991,7 +978,7 @@ test "Ctrl-C at the question drops the rest of the paste, and a no lets it run" 
 
 test "Ctrl-C before the question skips the blit, whatever comes after it" with scenarios {
   with_tool(() => {
-    app = start_with_count()
+    app = start_at_terminal()
     app.type_text("blit invert all all\r")
     while not visible_text(app).ends_with("all all") { _ = tasks.sleep(1ms) }
     _ = tasks.sleep(50ms)  // The question comes after a pause of 100 ms.
@@ -1005,8 +992,8 @@ test "Ctrl-C right behind a yes keeps the blit, and drops its dump and the paste
   lines = ["blit invert all all", "fill all 7"]
   keys = each(paste(lines), unmarked(lines))
   with_tool(() => {
-    app = start_with_count()
-    press(app, keys, asking)
+    app = start_at_terminal()
+    press(app, keys, question)
     press(app, "y\r\u{3}show\r", "left to right\n\ninterrupted\nblitter> show\n{inverted}blitter>")
   })
 }
@@ -1042,12 +1029,16 @@ fn printed_lines(app: HostProcess) -> List<Text> {
     .lines()[1..]
     .filter(line => not (line.starts_with("blitter>") or line.starts_with("         ")))
     .filter(line => not line.is_blank())
-    .map(line => if line.starts_with(asking) { "{asking}" } else { line.words().list().join(" ") })
+    .map(line => if line.starts_with(question) {
+      "{question}"
+    } else {
+      line.words().list().join(" ")
+    })
 }
 
 // Sends the keys that enter the lines, and replies just when those don't answer a question.
 fn compare_paste_with_model(edit rng: random.Rng, lines: [PastedLine], keys: Str) {
-  app = start_with_count()
+  app = start_at_terminal()
   var bench = Model(), at = 0
   bench.screen(4, 2, 4)
   bench.fill(:all, "count")
@@ -1060,8 +1051,8 @@ fn compare_paste_with_model(edit rng: random.Rng, lines: [PastedLine], keys: Str
         at += 1
         bench.blit("invert", :all, :all, none, "{answer}")
       } else {
-        expect printed_lines(app) == bench.output + ["{asking}"]
-        expect visible_text(app).ends_with(asking)
+        expect printed_lines(app) == bench.output + ["{question}"]
+        expect visible_text(app).ends_with(question)
         reply = pick(edit rng, Reply.all)
         app.type_text(reply.keys)
         bench.blit("invert", :all, :all, none, "{reply.answer}")
@@ -1115,9 +1106,9 @@ test "lines that arrive together run as one paste does, whichever of them are ma
 test "lines that wait for a question keep their editing keys, and their place in the history"
     with scenarios {
   with_tool(() => {
-    app = start_with_count()
-    press(app, "blit invert all all\rfill a\t77\u{7f}\rshow\r", asking)
-    press(app, "n\r", "0  7 7 7 7\n1  7 7 7 7\nblitter>")
+    app = start_at_terminal()
+    press(app, "blit invert all all\rfill a\t77\u{7f}\rshow\r", question)
+    press(app, "n\r", "{sevens}blitter>")
     press(app, "\u{1b}[A\u{1b}[A", "blitter> fill all 7")
   })
 }
@@ -1127,19 +1118,19 @@ test "an unfinished line waits for the prompt, unless it's next and begins an an
   (ahead, answer, next) =
     each(("sho", "", " sho"), ("\ry", "", " y"), ("y", " y", ""), ("Ye", " Ye", ""))
   with_tool(() => {
-    app = start_with_count()
-    press(app, "blit invert all all\r{ahead}", asking + answer)
+    app = start_at_terminal()
+    press(app, "blit invert all all\r{ahead}", question + answer)
     press(app, "\u{15}n\r", "blitter>{next}")  // Ctrl-U empties the answer.
-    expect visible_text(app).contains("{asking} n\nskipped\n")
+    expect visible_text(app).contains("{question} n\nskipped\n")
   })
 }
 
 test "half of a marked paste holds up the question, and no other line" with scenarios {
   with_tool(() => {
-    app = start_with_count()
+    app = start_at_terminal()
     press(app, "show\rblit invert all all\r\u{1b}[200~y", "{counted}blitter> blit invert all all")
     _ = tasks.sleep(10s)
-    press(app, "es please\rfill all 7\u{1b}[201~\r", asking)
+    press(app, "es please\rfill all 7\u{1b}[201~\r", question)
     press(app, "n\r", "unknown command `yes`: try `help`\nfilled 0,0,4,2\nblitter>")
   })
 }
@@ -1155,27 +1146,19 @@ test "Ctrl-C drops all that was entered before it and hasn't begun, and nothing 
   }
 
   with_tool(() => {
-    app = start_with_count()
+    app = start_at_terminal()
     before = printed_lines(app)
     app.type_text("{keys}\u{3}show\r")
     expect printed_lines(app) == before + ["interrupted", "0 1 2 3", "0 0 1 2 3", "1 4 5 6 7"]
   })
 }
 
-test "a dumb terminal gets plain lines" with scenarios {
+test "a dumb terminal gets plain lines, and isn't offered Tab or Up" with scenarios {
   with_tool(() => {
     app = start_command("TERM=dumb", has_terminal: true)
     app.type_text("screen 1 1 1\rblit set all all\ry\rquit\r")
     expect app.wait_for_exit(1s) == 0
     expect visible_text(app).ends_with("0  #")
-  })
-}
-
-test "a dumb terminal isn't offered Tab or Up" with scenarios {
-  with_tool(() => {
-    app = start_command("TERM=dumb", has_terminal: true)
-    app.type_text("quit\r")
-    expect app.wait_for_exit(1s) == 0
     expect not visible_text(app).contains("Tab")
   })
 }
