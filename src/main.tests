@@ -2,125 +2,15 @@
 import random
 import sim
 import tasks
-import extra/tui
 import server/scenarios { CommandResult, HostProcess, becomes_true, run_command, start_command }
 import ./model { Area, Model, Operand }
-
-fn with_tool(scene: fn()) { scenarios.run(main, autostart: false, scene) }
-
-fn piped(lines: [Str]) -> CommandResult { run_command("", input: lines.join("\n")) }
-
-test "describe a screen, fill it and show it" with scenarios {
-  with_tool(() => {
-    result = piped([
-      "# a comment",
-      "screen 4 2 8",
-      "",
-      "fill all count",
-      "  fill 2,-5,9,6 0xff",
-      "show",
-      "show 3,1,5,5",
-      "show 4,0,1,1",
-      "quit",
-      "show",
-    ])
-    expect result == CommandResult {
-      stdout: """
-        4 by 2 pixels, 8 bits each
-        filled 0,0,4,2
-        filled 2,0,2,1
-           0  1  2  3
-        0  00 01 ff ff
-        1  04 05 06 07
-           3
-        1  07
-        nothing is left after clipping
-
-        """,
-    }
-  })
+import ./sessions/helpers {
+  question, pick, piped, on_counted_screen, holed, holed_boxes, visible_text, press,
+  start_at_terminal, counted, sevens, inverted, paste, unmarked,
 }
 
-test "a blit reports its clipping and direction, and dumps its destination" with scenarios {
-  with_tool(() => {
-    result = piped([
-      "screen 4 3 4",
-      "fill all count",
-      "blit copy all 1,1",
-      "blit xor 1,0,2,1 0,0",
-      "blit copy all 4,0",
-      "show",
-    ])
-    expect result == CommandResult {
-      stdout: """
-        4 by 3 pixels, 4 bits each
-        filled 0,0,4,3
-        copy 0,0,3,2 to 1,1,3,2 (clipped): bottom to top, right to left
-           1 2 3
-        1  0 1 2
-        2  4 5 6
-        xor 1,0,2,1 to 0,0,2,1: top to bottom, left to right
-           0 1
-        0  1 3
-        nothing is left after clipping
-           0 1 2 3
-        0  1 3 2 3
-        1  4 0 1 2
-        2  8 4 5 6
+pub fn with_tool(scene: fn()) { scenarios.run(main, autostart: false, scene) }
 
-        """,
-    }
-  })
-}
-
-test "a mask stays at the destination's corner, even off the screen" with scenarios {
-  with_tool(() => {
-    result = piped([
-      "mask arrow 100/111/110",
-      "mask arrow",
-      "screen 6 4 4",
-      "fill all 1",
-      "blit set all -1,1 arrow",
-      "blit set all 0,1 dart",
-    ])
-    expect result == CommandResult {
-      exit_code: 1,
-      stdout: """
-        a mask of 3 by 3 pixels
-           0 1 2
-        0  # . .
-        1  # # #
-        2  # # .
-        6 by 4 pixels, 4 bits each
-        filled 0,0,6,4
-        set 1,0,2,3 to 0,1,2,3 (clipped): bottom to top, right to left
-           0 1
-        1  1 1
-        2  f f
-        3  f 1
-
-        """,
-      stderr: "line 6: there's no mask named `dart`\n",
-    }
-  })
-}
-
-test "a mask may be named after one of the workbench's words" with scenarios {
-  with_tool(() => {
-    result = piped([
-      "mask exposed 10/01",
-      "mask all 01/10",
-      "screen 3 2 4",
-      "blit set all 1,0 exposed",
-      "blit invert all 0,0 all",
-      "show",
-    ])
-    expect result.stdout.ends_with("   0 1 2\n0  0 0 0\n1  f 0 f\n")
-    expect result.exit_code == 0 and not result.stdout.contains(question)
-  })
-}
-
-const question = "This blit covers the whole screen. Apply it? [y/N]"
 const one_pixel = "1 by 1 pixels, 1 bit each\n"
 const unlit = "   0\n0  .\n"
 
@@ -163,101 +53,7 @@ test "with no answer, the blit is skipped and no command is lost" with scenarios
   })
 }
 
-test "a script can have a byte-order mark, CRLF line ends and no end to its last line"
-    with scenarios {
-  lines = ["\u{feff}screen 2 1 4", "# note", "blit invert all all", "y", "bogus", "show"]
-  dump = "   0 1\n0  f f\n"
-  with_tool(() => {
-    expect run_command("", input: lines.join("\r\n")) == CommandResult {
-      exit_code: 1,
-      stdout: "2 by 1 pixels, 4 bits each\n{question}\n"
-        + "invert 0,0,2,1 to 0,0,2,1: top to bottom, left to right\n{dump}{dump}",
-      stderr: "line 5: unknown command `bogus`: try `help`\n",
-    }
-  })
-}
-
-test "a mistake is reported, and the next line still runs" with scenarios {
-  with_tool(() => {
-    expect piped(["fill 0,0,1,1 1", "screen 1 1 1", "fill all 2", "show"]) == CommandResult {
-      exit_code: 1,
-      stdout: "1 by 1 pixels, 1 bit each\n   0\n0  .\n",
-      stderr: """
-        line 1: there's no framebuffer yet: try `screen 32 16 4`
-        line 3: 2 doesn't fit in a pixel, which holds at most 1
-
-        """,
-    }
-  })
-}
-
-test "a blit, a dump, a clip or a repaint needs a framebuffer" with scenarios {
-  line = each(
-    "blit copy 0,0,1,1 1,1",
-    "show 0,0,1,1",
-    "show",
-    "clip",
-    "clip off",
-    "clip 0,0,1,1",
-    "fill exposed 1",
-  )
-  with_tool(() => {
-    expect piped([line]) == CommandResult {
-      exit_code: 1,
-      stderr: "line 1: there's no framebuffer yet: try `screen 32 16 4`\n",
-    }
-  })
-}
-
-test "a complaint doesn't pass on escape codes or bad bytes" with scenarios {
-  with_tool(() => {
-    result = run_command("", input: concat(["\u{1b}[31m", [0xff]]))
-    expect result.stderr.starts_with("line 1: unknown command")
-    expect not result.stderr.contains("\u{1b}")
-  })
-}
-
-test "masks that are named in Latin-1 aren't taken for each other" with scenarios {
-  with_tool(() => {
-    input = concat(["# caf", [0xe9], "\nmask ", [0xe9], " 1\nmask ", [0xe8], " 0\nmask ", [0xe9]])
-    expect run_command("", input: input) == CommandResult {
-      exit_code: 1,
-      stderr: """
-        line 2: a mask's name has to be in UTF-8
-        line 3: a mask's name has to be in UTF-8
-        line 4: there's no mask named `\u{fffd}`
-
-        """,
-    }
-  })
-}
-
-test "a name finds only the mask that was defined with the same bytes" (
-  stem: Text,
-  ending: u8,
-  other_ending: u8,
-) with scenarios {
-  defined = concat(["m", stem, [ending]]).filter(byte => not byte.is_space())
-  asked = concat(["m", stem, [other_ending]]).filter(byte => not byte.is_space())
-  with_tool(() => {
-    result = run_command("", input: concat(["mask ", defined, " 1\nmask ", asked]))
-    is_valid = defined.utf8() is some(name) and not name.contains("\u{fffd}")
-    expect result.stdout.ends_with("0  #\n") == (is_valid and asked == defined)
-  })
-}
-
-// Runs the lines on a screen of 6 by 4 whose pixels count up, and returns what they print.
-fn on_counted_screen(lines: [Str]) -> CommandResult {
-  result = piped(["screen 6 4 8", "fill all count", lines.join("\n")])
-  CommandResult {
-    ..result,
-    stdout: result.stdout.trim_prefix("6 by 4 pixels, 8 bits each\nfilled 0,0,6,4\n"),
-  }
-}
-
 const nothing_left = "nothing is left after clipping\n"
-const holed = "clip all minus 2,1,2,2"
-const holed_boxes = "a clip of 4 boxes\n0,0,6,1\n0,1,2,2\n4,1,2,2\n0,3,6,1\n"
 
 test "a clip is listed in bands, and replaces the one before" with scenarios {
   with_tool(() => {
@@ -653,8 +449,6 @@ test "no mix of commands crashes it" (junk: Text) with scenarios {
   })
 }
 
-fn pick<T: Copy>(edit rng: random.Rng, choices: [T]) -> T { choices[rng.below(choices.size)] }
-
 // These mostly overlap, and often hang over an edge or cover the whole screen.
 fn any_operand(edit rng: random.Rng, whole: Area) -> Operand {
   (width, height) = (whole.width, whole.height)
@@ -821,30 +615,11 @@ test "repaints print what the model does, whatever came since the scroll" (
   with_tool(() => expect_output_of(bench))
 }
 
-test "help needs no framebuffer" with scenarios {
-  with_tool(() => {
-    expect piped(["help"]).stdout.contains("blit OPERATION SOURCE DESTINATION [MASK]")
-  })
-}
-
 test "it takes no arguments" with scenarios {
   with_tool(() => {
     expect run_command("extra").exit_code == 2
     expect run_command("--help").stdout.contains("raster operations")
   })
-}
-
-fn visible_text(app: HostProcess) -> Text {
-  var pane = tui.Pane.new(80, 100, 0)  // It's tall, so that nothing scrolls away.
-  _ = pane.push(app.terminal_output().bytes)
-  pane.frame(0).text().trim_end()
-}
-
-// Types the keys, and waits for the terminal's text to end as expected.
-fn press(app: HostProcess, keys: Str, expected: Str) {
-  app.type_text(keys)
-  _ = becomes_true(1s, () => visible_text(app).ends_with(expected))
-  expect visible_text(app).last_bytes(expected.size) == expected
 }
 
 test "a command can be recalled and edited" with scenarios {
@@ -883,28 +658,12 @@ test "Tab completes commands, operations and masks" with scenarios {
   })
 }
 
-// Returns the keys that paste these lines and press Enter.
-fn paste(lines: [Str]) -> Text { "\u{1b}[200~{lines.join("\r")}\u{1b}[201~\r" }
-
 test "pasted lines run in order" with scenarios {
   with_tool(() => {
     app = start_at_terminal()
     press(app, paste(["fill all 7", "show"]), "{sevens}blitter>")
   })
 }
-
-// Starts the line editor on a screen of 4 by 2 whose pixels count up.
-fn start_at_terminal() -> HostProcess {
-  app = start_command("", has_terminal: true)
-  press(app, "", "blitter>")
-  press(app, "screen 4 2 4\r", "4 bits each\nblitter>")
-  press(app, "fill all count\r", "filled 0,0,4,2\nblitter>")
-  app
-}
-
-const counted = "   0 1 2 3\n0  0 1 2 3\n1  4 5 6 7\n"
-const sevens = "   0 1 2 3\n0  7 7 7 7\n1  7 7 7 7\n"
-const inverted = "   0 1 2 3\n0  f e d c\n1  b a 9 8\n"
 
 test "Ctrl-R finds an earlier command, and Enter runs it" with scenarios {
   with_tool(() => {
@@ -1084,9 +843,6 @@ test "any paste prints what the model does, and waits just for the answers that 
   lines = any_paste(edit rng)
   with_tool(() => compare_paste_with_model(edit rng, lines, paste(lines.map(line => line.text))))
 }
-
-// Returns what a terminal that doesn't mark pastes sends.
-fn unmarked(lines: [Str]) -> Text { "{lines.join("\r")}\r" }
 
 test "lines that arrive together run as one paste does, whichever of them are marked" (seed: u32)
     with scenarios {
