@@ -1,9 +1,10 @@
 #!/usr/bin/env python3
 """Presses Ctrl-C at random points of random pastes, and compares what's left with piped runs."""
-import os, random, signal, subprocess, sys, time
+import random, signal, sys, time
 
 sys.dont_write_bytecode = True
 from pty_session import *
+from state import state_after, state_at, with_markers
 
 FRESH = ["mask m 1", "screen 512 256 32"]
 COMMANDS = [
@@ -27,20 +28,8 @@ CLIPPED_COMMANDS = [command for command in COMMANDS if "\ny" not in command] + [
     "fill exposed count",
 ]
 
-# Dumps all that the workbench holds, between two markers. With the clip off, a repaint lists every
-# exposed box.
-DUMP_ALL = ["show 0,0,0,0", "show", "mask m", "clip", "clip off", "fill exposed 0", "show 0,0,0,0"]
-MARKER = "nothing is left after clipping"
-
-
-def between_markers(output):
-    return output.replace(b"\r\n", b"\n").split(MARKER.encode())[-2]
-
-
-def state_after(lines):
-    script = "\n".join(FRESH + lines + DUMP_ALL).encode()
-    run = subprocess.run([os.environ["PROGRAM"]], input=script, capture_output=True, check=True)
-    return between_markers(run.stdout)
+# With the clip off, a repaint lists every exposed box.
+DUMP_ALL = with_markers("show", "mask m", "clip", "clip off", "fill exposed 0")
 
 
 def interrupt_a_paste(terminal, rng, commands):
@@ -57,8 +46,9 @@ def interrupt_a_paste(terminal, rng, commands):
 
     # Some of the commands have run to their end, and the rest not at all. No press is left over to
     # cut the next dump short.
-    state = between_markers(press(terminal, paste(*DUMP_ALL), MARKER, MARKER, "blitter>"))
-    assert any(state == state_after(lines[:done]) for done in range(len(lines) + 1)), lines
+    state = state_at(terminal, DUMP_ALL)
+    beginnings = [FRESH + lines[:done] for done in range(len(lines) + 1)]
+    assert any(state == state_after(beginning, DUMP_ALL) for beginning in beginnings), lines
 
 
 def interrupt_behind_more_lines(terminal, rng):
@@ -68,8 +58,7 @@ def interrupt_behind_more_lines(terminal, rng):
     press(terminal, paste(*comments, "show", "fill all 7"), rng.choice(["", "00000000"]))
     more_lines = "fill all 7\r" * rng.choice([0, 1, rng.randrange(4000)])
     press(terminal, more_lines + CTRL_C, "\ninterrupted\r\n", PROMPT)
-    state = between_markers(press(terminal, paste(*DUMP_ALL), MARKER, MARKER, PROMPT))
-    assert state == state_after([])
+    assert state_at(terminal, DUMP_ALL) == state_after(FRESH, DUMP_ALL)
 
 
 signal.alarm(300)

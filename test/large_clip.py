@@ -1,6 +1,9 @@
 #!/usr/bin/env python3
 """Checks that a clip of 200 rectangles adds less than a second to a command at 1920 by 1080."""
-import os, resource, subprocess
+import subprocess, sys
+
+sys.dont_write_bytecode = True
+from piped import timed_run
 
 # Tall stripes that each start and end on rows of their own make the most boxes.
 CLIPS = [
@@ -10,12 +13,8 @@ CLIPS = [
 
 
 def seconds(*lines):
-    """Counts processor time, which a busy machine doesn't add much to."""
-    script = "\n".join(["screen 1920 1080 32", "mask m 1920,1080 checker", *lines]).encode()
-    before = resource.getrusage(resource.RUSAGE_CHILDREN)
-    subprocess.run([os.environ["PROGRAM"]], input=script, stdout=subprocess.DEVNULL, check=True)
-    after = resource.getrusage(resource.RUSAGE_CHILDREN)
-    return after.ru_utime + after.ru_stime - before.ru_utime - before.ru_stime
+    script = ["screen 1920 1080 32", "mask m 1920,1080 checker", *lines]
+    return timed_run(script, stdout=subprocess.DEVNULL)[1]
 
 
 for clip in CLIPS:

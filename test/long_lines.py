@@ -1,13 +1,13 @@
 #!/usr/bin/env python3
 """Pastes random long lines at a real pseudo-terminal, and compares the result with a piped run."""
-import os, random, signal, subprocess, sys, time
+import os, random, signal, sys, time
 
 sys.dont_write_bytecode = True
 from pty_session import *
+from state import *
 
 FRESH = ["screen 64 8 4", "mask m 1"]
-MARKER = "nothing is left after clipping"
-DUMP_ALL = ["show 0,0,0,0", "show", "mask m", "clip", "show 0,0,0,0"]
+DUMP_ALL = with_markers("show", "mask m", "clip")
 LIMIT = 4094
 TOO_LONG = b"the line is too long"
 
@@ -23,16 +23,6 @@ def any_line(rng, size):
         ("# " + "é漢" * (size // 5 - 2), "end"),
     ])
     return head + " " * (size - len((head + tail).encode())) + tail
-
-
-def between_markers(output):
-    return output.replace(b"\r\n", b"\n").split(MARKER.encode())[-2]
-
-
-def state_after(lines):
-    script = "\n".join(FRESH + lines + DUMP_ALL).encode()
-    run = subprocess.run([os.environ["PROGRAM"]], input=script, capture_output=True, check=True)
-    return between_markers(run.stdout)
 
 
 def processor_seconds(pid):
@@ -52,8 +42,8 @@ def paste_at_the_prompt(pid, terminal, rng):
     for at in range(0, len(keys), piece_size):
         press(terminal, keys[at : at + piece_size])
         time.sleep(0.002)
-    state = between_markers(press(terminal, paste(*DUMP_ALL), MARKER, MARKER, PROMPT))
-    assert state == state_after(lines), [line[:20] for line in lines]
+    state = state_at(terminal, DUMP_ALL)
+    assert state == state_after(FRESH + lines, DUMP_ALL), [line[:20] for line in lines]
     assert processor_seconds(pid) - before < 1 + len(keys) / 200_000
 
 
@@ -76,7 +66,7 @@ def paste_during_a_command(terminal, rng):
     if TOO_LONG in seen:
         assert max(map(len, keys.encode().split(b"\r"))) > LIMIT
         lines = before + after
-    assert between_markers(seen) == state_after(lines), line[:20]
+    assert between_markers(seen) == state_after(FRESH + lines, DUMP_ALL), line[:20]
 
 
 def paste_without_the_editor(launch, rng):
@@ -92,7 +82,7 @@ def paste_without_the_editor(launch, rng):
         seen = press(terminal, unmarked(line, *DUMP_ALL), MARKER, MARKER)
         assert (TOO_LONG in seen) == (len(line.encode()) > LIMIT)
         lines += [] if TOO_LONG in seen else [line]
-        assert between_markers(seen) == state_after(lines), line[:20]
+        assert between_markers(seen) == state_after(FRESH + lines, DUMP_ALL), line[:20]
 
     keys = unmarked("clip off", "fill all 0", "blit set all all", "y" + " " * LIMIT + "et", "show")
     press(terminal, keys, "skipped", TOO_LONG.decode(), "7  0 0 0")

@@ -1,17 +1,16 @@
 #!/usr/bin/env python3
 """Sets clips of thousands of rectangles on the largest screen, and checks their boxes and time."""
-import math, os, random, resource, subprocess
+import math, random, sys
+
+sys.dont_write_bytecode = True
+from piped import timed_run
 
 
 def set_clip(terms):
     """Returns the lines that it prints, and its processor time."""
     words = " ".join(f"{change} {x},{y},{width},{height}" for change, x, y, width, height in terms)
-    script = f"screen 16384 16384 1\nclip {words.removeprefix('plus ')}\n".encode()
-    before = resource.getrusage(resource.RUSAGE_CHILDREN)
-    run = subprocess.run([os.environ["PROGRAM"]], input=script, capture_output=True, check=True)
-    after = resource.getrusage(resource.RUSAGE_CHILDREN)
-    seconds = after.ru_utime + after.ru_stime - before.ru_utime - before.ru_stime
-    return run.stdout.decode().splitlines()[1:], seconds
+    output, seconds = timed_run(["screen 16384 16384 1", "clip " + words.removeprefix("plus ")])
+    return output.decode().splitlines()[1:], seconds
 
 
 def stripes(count, change="plus"):
