@@ -41,8 +41,8 @@ def interrupt_a_paste(terminal, rng, commands):
     read_on(terminal, rng.choice([0, rng.randrange(600_000)]))
     for _ in range(rng.choice([1, 2, 3, 300])):
         time.sleep(rng.random() * rng.choice([0, 0.0002, 0.002]))
-        press(terminal, "\x03")
-    press(terminal, "", "\ninterrupted\r\n", "blitter>")
+        press(terminal, CTRL_C)
+    press(terminal, "", INTERRUPTED, PROMPT)
 
     # Some of the commands have run to their end, and the rest not at all. No press is left over to
     # cut the next dump short.
@@ -57,7 +57,7 @@ def interrupt_behind_more_lines(terminal, rng):
     comments = ["# a comment"] * rng.choice([0, 1000])
     press(terminal, paste(*comments, "show", "fill all 7"), rng.choice(["", "00000000"]))
     more_lines = "fill all 7\r" * rng.choice([0, 1, rng.randrange(4000)])
-    press(terminal, more_lines + CTRL_C, "\ninterrupted\r\n", PROMPT)
+    press(terminal, more_lines + CTRL_C, INTERRUPTED, PROMPT)
     assert state_at(terminal, DUMP_ALL) == state_after(FRESH, DUMP_ALL)
 
 
@@ -73,5 +73,4 @@ for seed, parent in enumerate([[], ["timeout", "--foreground", "300"]]):
         interrupt_a_paste(terminal, rng, CLIPPED_COMMANDS)
     for _ in range(15):
         interrupt_behind_more_lines(terminal, rng)
-    press(terminal, "quit\r")
-    assert exit_code(pid) == 0
+    leave(pid, terminal)

@@ -71,7 +71,7 @@ def paste_during_a_command(terminal, rng):
 
 def paste_without_the_editor(launch, rng):
     """Just the lines that are over the limit are refused, and one of those never answers."""
-    pid, terminal = spawn("bash", "-c", f"stty -echo; echo ready; {launch}", os.environ["PROGRAM"])
+    pid, terminal = spawn_in_shell(f"stty -echo; echo ready; {launch}")
     press(terminal, "", "ready")  # An echo could land in the middle of a dump.
     seen = press(terminal, unmarked("\ufeff#" + " " * LIMIT, *FRESH), "a mask of")
     assert TOO_LONG in seen
@@ -86,8 +86,7 @@ def paste_without_the_editor(launch, rng):
 
     keys = unmarked("clip off", "fill all 0", "blit set all all", "y" + " " * LIMIT + "et", "show")
     press(terminal, keys, "skipped", TOO_LONG.decode(), "7  0 0 0")
-    press(terminal, "quit\r")
-    assert exit_code(pid) == 1
+    leave(pid, terminal, expected_code=1)
 
 
 signal.alarm(300)
@@ -98,8 +97,7 @@ for _ in range(20):
     paste_at_the_prompt(pid, terminal, rng)
 for _ in range(50):
     paste_during_a_command(terminal, rng)
-press(terminal, "quit\r")
-assert exit_code(pid) == 0
+leave(pid, terminal)
 
 for launch in ['TERM=dumb "$0"', 'set -o pipefail; "$0" | cat']:
     paste_without_the_editor(launch, rng)

@@ -5,8 +5,6 @@ import os, signal, subprocess, sys, time
 sys.dont_write_bytecode = True
 from pty_session import *
 
-QUESTION = "Apply it? [y/N]"
-
 
 def start_busy():
     pid, terminal = start()
@@ -19,11 +17,6 @@ def start_busy():
 def rows(digit):
     row = " ".join(digit * 4)
     return f"0  {row}\r\n1  {row}\r\n"
-
-
-def leave(pid, terminal):
-    press(terminal, "quit\r")
-    assert exit_code(pid) == 0
 
 
 signal.alarm(600)
@@ -58,7 +51,7 @@ pid, terminal = start()
 began = time.monotonic()
 press(terminal, unmarked(ones(200, 200)), "a mask of 200 by 200 pixels", PROMPT)
 assert time.monotonic() - began < 2, time.monotonic() - began
-press(terminal, "\x1b[A\r", "a mask of 200 by 200 pixels", PROMPT)
+press(terminal, UP + "\r", "a mask of 200 by 200 pixels", PROMPT)
 leave(pid, terminal)
 
 # A long line runs whole or is refused, and at a waiting prompt it always runs.
@@ -67,14 +60,14 @@ pid, terminal = start_busy()
 seen = press(terminal, unmarked(ones(46, 100), "show 0,0,1,1"), "0  00000000", PROMPT)
 if b"a mask of 46 by 100 pixels" not in seen:
     assert TOO_LONG.encode() in seen, seen[-1000:]
-    press(terminal, "\x1b[A\x1b[A\r", TOO_LONG, PROMPT)  # Recalling it doesn't get it through.
+    press(terminal, UP * 2 + "\r", TOO_LONG, PROMPT)  # Recalling it doesn't get it through.
     press(terminal, "mask m\r", "there's no mask named `m`", PROMPT)
 for keys in [unmarked(ones(46, 100)), paste(ones(46, 100), "")]:
     press(terminal, keys, "a mask of 46 by 100 pixels", PROMPT)
 leave(pid, terminal)
 
 # The terminal also cuts what's pasted while the program is suspended.
-pid, terminal = spawn("bash", "-mc", '"$0"; echo stopped; sleep 2; fg', os.environ["PROGRAM"])
+pid, terminal = spawn_in_shell('"$0"; echo stopped; sleep 2; fg', options="-mc")
 press(terminal, "", PROMPT)
 press(terminal, "\x1a", "stopped")
 seen = press(terminal, unmarked(ones(46, 100), "mask k 01/10"), "a mask of 2 by 2 pixels", PROMPT)
@@ -85,12 +78,11 @@ leave(pid, terminal)
 # Without the editor, the terminal always cuts it. A pipe doesn't.
 MASKS = [ones(46, 100), ones(64, 64), "mask k 01/10"]
 for launch in ['TERM=dumb "$0"', 'set -o pipefail; "$0" | cat']:
-    pid, terminal = spawn("bash", "-c", launch, os.environ["PROGRAM"])
+    pid, terminal = spawn_in_shell(launch)
     seen = press(terminal, unmarked(*MASKS), "a mask of 2 by 2 pixels")
     assert seen.count(b"a mask of") == 1, seen[-1000:]
     assert f"line 1: {TOO_LONG}".encode() in seen and f"line 2: {TOO_LONG}".encode() in seen
-    press(terminal, "quit\r")
-    assert exit_code(pid) == 1
+    leave(pid, terminal, expected_code=1)
 
 run = subprocess.run([os.environ["PROGRAM"]], input="\n".join(MASKS), capture_output=True, text=True)
 sizes = ["46 by 100", "64 by 64", "2 by 2"]

@@ -2,7 +2,11 @@
 import fcntl, os, pty, select, struct, termios, time
 
 CTRL_C = "\x03"
+CTRL_D = "\x04"
+UP = "\x1b[A"
 PROMPT = "blitter>"
+QUESTION = "Apply it? [y/N]"
+INTERRUPTED = "\ninterrupted\r\n"
 
 
 def spawn(*command):
@@ -13,9 +17,14 @@ def spawn(*command):
     return pid, terminal
 
 
+def spawn_in_shell(launch, options="-c"):
+    """Runs a line of bash, in which "$0" is the program."""
+    return spawn("bash", options, launch, os.environ["PROGRAM"])
+
+
 def start(*parent):
     pid, terminal = spawn(*parent, os.environ["PROGRAM"])
-    press(terminal, "", "blitter>")
+    press(terminal, "", PROMPT)
     return pid, terminal
 
 
@@ -76,3 +85,10 @@ def paste(*lines):
 
 def exit_code(pid):
     return os.waitstatus_to_exitcode(os.waitpid(pid, 0)[1])
+
+
+def leave(pid, terminal, keys="quit\r", expected_code=0):
+    press(terminal, keys)
+    code = exit_code(pid)
+    assert code == expected_code, code
+    os.close(terminal)
