@@ -3,6 +3,7 @@ import fcntl, os, pty, select, struct, termios, time
 
 CTRL_C = "\x03"
 CTRL_D = "\x04"
+CTRL_Z = "\x1a"
 UP = "\x1b[A"
 PROMPT = "blitter>"
 QUESTION = "Apply it? [y/N]"
@@ -25,6 +26,15 @@ def spawn_in_shell(launch, options="-c"):
 def start(*parent):
     pid, terminal = spawn(*parent, os.environ["PROGRAM"])
     press(terminal, "", PROMPT)
+    return pid, terminal
+
+
+def start_busy():
+    """Starts the program, and leaves it at work on a long fill."""
+    pid, terminal = start()
+    press(terminal, "screen 16384 16384 32\r", "bits each", PROMPT)
+    press(terminal, "fill all count\r", "\r\n")
+    wait_until_at_work(terminal)
     return pid, terminal
 
 
