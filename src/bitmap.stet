@@ -74,7 +74,7 @@ pub fn Bitmap.set(edit self, x: Int, y: Int, value: u64) {
       @get(i, j) == if i == x and j == y { value & bits.ones(@depth) } else { (old self).get(i, j) }
     }
   } by {
-    runs_are_apart(self, x, y, 1, i, j)
+    pixels_are_apart(self, x, y, 1, i, j)
     bits.same_bits_same_word(
       @get(i, j),
       if i == x and j == y { value & bits.ones(@depth) } else { (old self).get(i, j) },
@@ -83,7 +83,7 @@ pub fn Bitmap.set(edit self, x: Int, y: Int, value: u64) {
 }
 
 // Returns the `count` pixels from (x, y) rightward, as the lanes of one word.
-pub fn Bitmap.get_run(self, x: Int, y: Int, count: FieldSize) -> u64 {
+pub fn Bitmap.get_lanes(self, x: Int, y: Int, count: FieldSize) -> u64 {
   require 0 <= x, x + count <= @width, 0 <= y < @height, count * @depth <= 64
   claim every i in x..x + count { lane(result, i - x, @depth) == @get(i, y) } by {
     bits.same_bits_same_word(lane(result, i - x, @depth), @get(i, y))
@@ -93,7 +93,7 @@ pub fn Bitmap.get_run(self, x: Int, y: Int, count: FieldSize) -> u64 {
 }
 
 // Stores the first `count` lanes of `word` from (x, y) rightward.
-pub fn Bitmap.set_run(edit self, x: Int, y: Int, count: FieldSize, word: u64) {
+pub fn Bitmap.set_lanes(edit self, x: Int, y: Int, count: FieldSize, word: u64) {
   require 0 <= x, x + count <= @width, 0 <= y < @height, count * @depth <= 64
   claim @has_shape_of(old self)
   claim every j in 0..@height {
@@ -106,7 +106,7 @@ pub fn Bitmap.set_run(edit self, x: Int, y: Int, count: FieldSize, word: u64) {
         }
     }
   } by {
-    runs_are_apart(self, x, y, count, i, j)
+    pixels_are_apart(self, x, y, count, i, j)
     bits.same_bits_same_word(
       @get(i, j),
       if j == y and x <= i < x + count { lane(word, i - x, @depth) } else { (old self).get(i, j) },

@@ -23,12 +23,12 @@ test "pixels are stored row by row" {
   expect image.words == [0x00ab_0000_0000_0000, 0]
 }
 
-test "a run is its pixels side by side, even across two words" {
+test "lanes are pixels side by side, even across two words" {
   var image = Bitmap(5, 2, 12)
-  image.set_run(0, 1, 3, 0xfff_333_222_111)
+  image.set_lanes(0, 1, 3, 0xfff_333_222_111)
   expect [0, 1, 2, 3].map(x => image.get(x, 1)) == [0x111, 0x222, 0x333, 0]
-  expect image.get_run(1, 1, 3) == 0x000_333_222
-  expect image.get_run(0, 0, 5) == 0
+  expect image.get_lanes(1, 1, 3) == 0x000_333_222
+  expect image.get_lanes(0, 0, 5) == 0
 }
 
 test "counting to the edges of a word" {

@@ -2,15 +2,9 @@
 import ./bitmap { Bitmap }
 import ./geometry { Rect }
 
-// Whether `area` has at least one pixel, and all of them are in the image.
-pub spec fn is_inside(area: Rect, image: Bitmap) -> Bool {
-  0 <= area.x < area.x + area.width <= image.width
-    and 0 <= area.y < area.y + area.height <= image.height
-}
-
 // The lines are passed on one at a time, since a whole dump can be far larger than the image.
 pub fn each_line<E>(image: Bitmap, area: Rect, emit: fn(Str) fails E) {
-  proved require is_inside(area, image)
+  proved require area.is_inside(image.bounds())
 
   digits = image.depth.ceil_div(4)
   margin = "{area.y + area.height - 1}".size

@@ -1,4 +1,5 @@
-// Rectangles and clipping. The origin is the top left pixel, and y grows downward.
+// Rectangles, and the parts of them that are on the screen. The origin is the top left pixel, and y
+// grows downward. The clip that a user sets is another thing, which src/region.stet holds.
 
 // What a user may give. These can reach far outside the screen.
 pub const max_coordinate = 1_000_000_000
@@ -41,8 +42,8 @@ pub spec fn Rect.is_box(self) -> Bool {
   0 <= @x < @x + @width <= max_coordinate and 0 <= @y < @y + @height <= max_coordinate
 }
 
-// What's left of a blit along one axis after clipping. It has `size` pixels, which start at
-// `source` and `destination` on the screen, and at `offset` from the corner of the unclipped
+// What's left of a blit along one axis on the screen. It has `size` pixels, which start at
+// `source` and `destination` on the screen, and at `offset` from the corner of the whole
 // rectangles.
 pub data Span { source: Length, destination: Length, offset: Length, size: Length }
   where max(source, offset) + size <= max_coordinate
@@ -55,9 +56,15 @@ pub fn Span.part(self, destination: Length, size: Length) -> Span {
   Span { source: @source + skipped, destination, offset: @offset + skipped, size }
 }
 
-// Clips a move of `size` pixels from `source` to `destination`, on an axis of `limit` pixels. Both
-// ends lose the same pixels, so clipping never shifts the picture. Returns none if nothing is left.
-pub fn clip(source: Coordinate, destination: Coordinate, size: Length, limit: Length) -> Span? {
+// Returns what's on the screen of a move of `size` pixels from `source` to `destination`, on an
+// axis of `limit` pixels, or none if nothing is. Both ends lose the same pixels, so the picture
+// never shifts.
+pub fn span_on_screen(
+  source: Coordinate,
+  destination: Coordinate,
+  size: Length,
+  limit: Length,
+) -> Span? {
   claim every step: Int {
     (0 <= step < size and 0 <= source + step < limit and 0 <= destination + step < limit)
       == (result is some(span) and span.offset <= step < span.offset + span.size)
@@ -81,13 +88,13 @@ pub fn clip(source: Coordinate, destination: Coordinate, size: Length, limit: Le
 }
 
 // Returns the part that's on a screen of this size, or none if there's no such part.
-pub fn Rect.clipped(self, width: Length, height: Length) -> Rect? {
+pub fn Rect.part_on_screen(self, width: Length, height: Length) -> Rect? {
   claim every x: Int, y: Int {
     (@has(x, y) and 0 <= x < width and 0 <= y < height) == (result is some(part) and part.has(x, y))
   }
 
-  columns = try clip(@x, @x, @width, width)
-  rows = try clip(@y, @y, @height, height)
+  columns = try span_on_screen(@x, @x, @width, width)
+  rows = try span_on_screen(@y, @y, @height, height)
   Rect { x: columns.source, y: rows.source, width: columns.size, height: rows.size }
 }
 

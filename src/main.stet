@@ -15,7 +15,7 @@ import ./workbench { Workbench }
 // Only a command makes a bitmap or writes its pixels, so the claims on `Workbench.run` cover that.
 claim never uses bitmap.Bitmap.new except [Workbench.run]
 claim never uses bitmap.Bitmap.set except [Workbench.run]
-claim never uses bitmap.Bitmap.set_run except [Workbench.run]
+claim never uses bitmap.Bitmap.set_lanes except [Workbench.run]
 
 // One workbench lasts for the whole session.
 claim before Workbench.new { Workbench.new never called }

@@ -98,7 +98,7 @@ pub inline fn fill(edit image: Bitmap, area: Rect, paint: Paint, clip: Region? =
 
   claim never panics
 
-  reached = try reach.find(try area.clipped(image.width, image.height), clip)
+  reached = try reach.find(try area.part_on_screen(image.width, image.height), clip)
   match reached {
     :no_clip(box) => fill_box(edit image, area, paint, box)
     :through_clip(boxes) => fill_boxes(edit image, area, paint, boxes)

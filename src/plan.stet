@@ -87,8 +87,8 @@ pub inline fn Blit.plan(self, screen: Bitmap) -> Plan? {
   Plan {
     operation: @operation,
     mask: @mask,
-    columns: try geometry.clip(@source.x, @destination.x, width, screen.width),
-    rows: try geometry.clip(@source.y, @destination.y, height, screen.height),
+    columns: try geometry.span_on_screen(@source.x, @destination.x, width, screen.width),
+    rows: try geometry.span_on_screen(@source.y, @destination.y, height, screen.height),
   }
 }
 

@@ -55,7 +55,7 @@ pub fn Region.new(terms: [Term], width: Length, height: Length) -> Region {
       draft.has(x, y) == (0 <= x < width and 0 <= y < height and is_left_in(terms[..at], x, y))
     }
 
-    part = term.area.clipped(width, height) else continue
+    part = term.area.part_on_screen(width, height) else continue
     draft.apply(term.change, part)
   }
 

@@ -77,11 +77,11 @@ inline fn blit_word(edit screen: Bitmap, plan: Plan, down: Size, across: Size, c
 
   (columns, rows) = (plan.columns, plan.rows)
   (x, y) = (columns.destination + across, rows.destination + down)
-  source = screen.get_run(columns.source + across, rows.source + down, count)
-  before = screen.get_run(x, y, count)
+  source = screen.get_lanes(columns.source + across, rows.source + down, count)
+  before = screen.get_lanes(x, y, count)
   allowed = match plan.mask {
     some(mask) => lanes.spread(
-      mask.get_run(columns.offset + across, rows.offset + down, count),
+      mask.get_lanes(columns.offset + across, rows.offset + down, count),
       count,
       screen.depth,
     )
@@ -99,7 +99,7 @@ inline fn blit_word(edit screen: Bitmap, plan: Plan, down: Size, across: Size, c
     )
   }
 
-  screen.set_run(x, y, count, word)
+  screen.set_lanes(x, y, count, word)
 }
 
 // The first step stops at the edge of a destination word. If the depth divides 64, each later one

@@ -229,12 +229,12 @@ fn Workbench.show(self, area: Rect, edit user: User) {
   claim fails == (@screen is none)
 
   screen = @screen else fail command.no_screen()
-  part = area.clipped(screen.width, screen.height) else return report_nothing_left()
+  part = area.part_on_screen(screen.width, screen.height) else return report_nothing_left()
   print_dump(screen, part, edit user)
 }
 
 fn print_dump(image: Bitmap, area: Rect, edit user: User) {
-  proved require dump.is_inside(area, image)
+  proved require area.is_inside(image.bounds())
 
   print_until_interrupted(edit user, print => dump.each_line(image, area, print))
 }

@@ -1,7 +1,7 @@
 part of bitmap
 
 // A pixel that isn't among the `count` from (x, y) onward shares no bit with them.
-proof fn runs_are_apart(image: Bitmap, x: Int, y: Int, count: Int, i: Int, j: Int) {
+proof fn pixels_are_apart(image: Bitmap, x: Int, y: Int, count: Int, i: Int, j: Int) {
   require image.has(x, y), image.has(i, j), 0 < count, x + count <= image.width
   claim if j < y or (j == y and i < x) {
     image.position(i, j) + image.depth <= image.position(x, y)
