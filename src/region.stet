@@ -79,10 +79,13 @@ pub fn Region.is_empty(self) -> Bool {
   @bands.is_empty()
 }
 
+// Returns the part that's in `area`.
 pub fn Region.within(self, area: Rect) -> Region {
   proved require area.is_box()
   claim every x: Int, y: Int { result.has(x, y) == (area.has(x, y) and @has(x, y)) }
 
+  // `combine` cuts its result to `area`, so with nothing to add, that's all that it does. It's also
+  // its quickest case, since it can then copy most rows whole.
   @combine(:plus, Region {}, area)
 }
 
@@ -91,7 +94,11 @@ pub fn Region.intersection(self, other: Region) -> Region {
   claim every x: Int, y: Int { result.has(x, y) == (@has(x, y) and other.has(x, y)) }
 
   area = geometry.around(@boxes()) else return Region {}
-  @combine(:minus, @combine(:minus, other, area), area)
+
+  // A Change is only the `plus` or `minus` that a user can type. But what's in both regions is
+  // what's left of this one after the part that's outside `other` is taken away.
+  outside_other = @combine(:minus, other, area)
+  @combine(:minus, outside_other, area)
 }
 
 // Changes this region by `other`, which is moved `right` and `down`, and returns the part in
