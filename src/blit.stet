@@ -48,7 +48,7 @@ spec fn are_drawn(blit: Blit, boxes: [Rect], snapshot: Bitmap, screen: Bitmap) -
 
 // Through a clip, it draws the blit's boxes in turn, just as the workbench lists them.
 pub fn draw(edit screen: Bitmap, layout: Layout) {
-  proved require layout.is_for(screen)
+  require screen.bounds() == layout.screen_bounds
   claim is_result(layout.blit, layout.clip, old screen, screen)
 
   :through_clip(boxes) = layout.reach else return by_words(edit screen, layout.plan)

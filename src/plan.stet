@@ -96,13 +96,23 @@ pub inline fn Blit.plan(self, screen: Bitmap) -> Plan? {
 fn Plan.right(self) -> Int { @columns.destination - @columns.source }
 fn Plan.down(self) -> Int { @rows.destination - @rows.source }
 
-// A blit that reaches some pixel, with all that's worked out before it's drawn. `bounds` is the
-// smallest rectangle that holds what it reaches.
-pub data Layout { blit: Blit, clip: read Region?, plan: Plan, reach: Reach, bounds: Rect }
+// A blit that reaches some pixel, with all that's worked out before it's drawn.
+pub type Layout {
+  pub readonly blit: Blit,
+  pub readonly clip: read Region?,
+  pub readonly screen_bounds: Rect,
+  pub readonly plan: Plan,
+  pub readonly reach: Reach,
+  pub readonly bounds: Rect,  // the smallest rectangle that holds what it reaches
+}
+  claim @plan.destination().is_box()
+  claim every screen: Bitmap {
+    if screen.bounds() == @screen_bounds { @is_for(screen) }
+  }
 
 // Whether it's right for this screen. Its boxes hold just the pixels that the blit reaches through
 // the clip, in an order that's safe to draw.
-pub spec fn Layout.is_for(self, screen: Bitmap) -> Bool {
+spec fn Layout.is_for(self, screen: Bitmap) -> Bool {
   boxes = @reach.boxes()
   (right, down) = (@blit.destination.x - @blit.source.x, @blit.destination.y - @blit.source.y)
   @blit.plan(screen) is some(plan)
@@ -116,22 +126,31 @@ pub spec fn Layout.is_for(self, screen: Bitmap) -> Bool {
     and geometry.are_in_safe_order(boxes, right, down)
 }
 
-// Returns none if it reaches no pixel. It's inline to keep tiny blits fast.
-pub inline fn Blit.lay_out(self, screen: Bitmap, clip: read Region?) -> Layout? {
+// Returns none if it reaches no pixel.
+pub fn Blit.lay_out(self, screen: Bitmap, clip: read Region?) -> Layout? {
   from self, clip
   claim if result is some(layout) {
-    identical(layout.blit, self) and identical(layout.clip, clip) and layout.is_for(screen)
+    identical(layout.blit, self)
+      and identical(layout.clip, clip)
+      and layout.screen_bounds == screen.bounds()
   } else {
     every x: Int, y: Int { not @reaches_through(screen, clip, x, y) }
   }
 
   plan = try @plan(screen)
   reached = try reach.find(plan.destination(), clip, plan.right(), plan.down())
-  Layout { blit: self, clip, plan, bounds: try reached.bounds(), reach: reached }
+  Layout {
+    blit: self,
+    clip,
+    screen_bounds: screen.bounds(),
+    plan,
+    bounds: try reached.bounds(),
+    reach: reached,
+  }
 }
 
 pub fn Layout.needs_confirmation(self, screen: Bitmap) -> Bool {
-  proved require @is_for(screen)
+  require screen.bounds() == @screen_bounds
   claim result == @blit.covers(screen, @clip) by {
     prove if @blit.covers(screen, @clip) {
       @blit.reaches(screen, 0, 0) and @blit.reaches(screen, screen.width - 1, screen.height - 1)
@@ -142,9 +161,8 @@ pub fn Layout.needs_confirmation(self, screen: Bitmap) -> Bool {
 }
 
 pub fn Layout.exposed(self) -> Region {
-  proved require @plan.destination().is_box()
   claim every screen: Bitmap, x: Int, y: Int {
-    if @is_for(screen) { result.has(x, y) == @blit.exposes(screen, @clip, x, y) }
+    if screen.bounds() == @screen_bounds { result.has(x, y) == @blit.exposes(screen, @clip, x, y) }
   }
 
   if not @plan.operation.uses_source() { return Region.empty() }

@@ -202,7 +202,7 @@ fn find_mask(masks: Map<Text, Mask>, name: Str) -> read Mask {
 }
 
 fn print_blit(layout: Layout, exposed: Region, screen: Bitmap, edit user: User) {
-  proved require layout.is_for(screen)
+  require screen.bounds() == layout.screen_bounds
 
   plan = layout.plan
   Console.print(summary(layout.blit, plan))
