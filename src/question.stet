@@ -107,10 +107,11 @@ fn validate_answer(before_cursor: Str, after_cursor: Str) -> term_ui.Validation 
   if Reply(before_cursor + after_cursor).is_answer { :valid } else { :invalid("Type y or n.") }
 }
 
+const unanswered = Mistake { message: "skipped, since the next line has to answer y or n" }
+
 // If a script forgot to give an answer, its next line is kept as a command.
 fn User.confirm_by_script(edit self, question: Str) -> Bool {
   print_question("{question} [y/N]")
-  unanswered = Mistake { message: "skipped, since the next line has to answer y or n" }
   line = @next_line() else fail unanswered
   meaning = line.reply()
   if meaning.is_answer { return meaning is :yes }
