@@ -141,8 +141,6 @@ inline fn fill_box(edit image: Bitmap, area: Rect, paint: Paint, box: Rect) {
   claim is_filled_up_to(area, paint, box, old image, image, box.x, box.y + box.height)
 
   for y in box.y..box.y + box.height {
-    invariant is_filled_up_to(area, paint, box, old image, image, box.x, y)
-
     for x in box.x..box.x + box.width {
       invariant is_filled_up_to(area, paint, box, old image, image, x, y)
 

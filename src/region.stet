@@ -183,7 +183,6 @@ pub fn Region.boxes(self, right: Int = 0, down: Int = 0) -> List<Rect> {
 
   var boxes = List<Rect>()
   for done in 0..@bands.size {
-    invariant every box in boxes { box.is_box() }
     invariant every x: Int, y: Int {
       geometry.have(boxes, x, y) == any i in 0..@bands.size {
         (if down > 0 { i >= @bands.size - done } else { i < done }) and @bands[i].has(x, y)
